@@ -1,0 +1,105 @@
+// Divides the operating conditions into bins, with one axis for each condition.
+
+// The statistics add up the squares of readings, which would overflow with much larger numbers.
+pub const max_magnitude = 1e100
+
+// One operating condition, such as flow or wind speed. A bin includes its lower edge, and the last
+// one includes its upper edge too. The tolerance is how far the condition may wander, from lowest
+// to highest, and still be steady.
+pub type Axis {
+  pub readonly name: Text,
+  pub readonly edges: List<F64>,
+  pub readonly tolerance: F64,
+}
+  claim @edges.size >= 2 and axis_problem(@edges, @tolerance) is none
+
+Axis is Equal
+
+pub table AxisProblem | message: Str {
+  no_bins             | "needs at least one bin"
+  edge_too_large      | "needs edges that are numbers from -1e100 to 1e100"
+  edges_out_of_order  | "needs each edge to be above the one before"
+  negative_tolerance  | "needs a tolerance of 0 or more"
+}
+
+pub data InvalidAxis { name: Text, problem: AxisProblem }
+
+InvalidAxis is Shown {
+  fn text(self) -> Text { "the axis {@name} {@problem.message}" }
+}
+
+// Makes an axis whose bins lie between these edges, so they can differ in width.
+pub fn Axis.new(name: Str, edges: [F64], tolerance: F64) -> Axis fails InvalidAxis {
+  if axis_problem(edges, tolerance) is some(problem) { fail InvalidAxis { name, problem } }
+  Axis { name, edges: copy edges, tolerance }
+}
+
+// Makes an axis that divides low to high into bins of equal width.
+pub fn Axis.even(name: Str, low: F64, high: F64, bins: Int, tolerance: F64) -> Axis
+    fails InvalidAxis {
+  if bins < 1 { fail InvalidAxis { name, problem: :no_bins } }
+
+  // The last edge isn't calculated, since rounding could leave `high` just outside the axis.
+  var edges = List.filled_by(bins, i => low + (high - low) * F64(i) / F64(bins))
+  edges.push(high)
+  Axis.new(name, edges, tolerance)
+}
+
+fn axis_problem(edges: [F64], tolerance: F64) -> AxisProblem? {
+  if edges.size < 2 { return :no_bins }
+  if not edges.all(edge => edge.abs() <= max_magnitude) { return :edge_too_large }
+  for i in 1..edges.size {
+    if not (edges[i - 1] < edges[i]) { return :edges_out_of_order }
+  }
+
+  if tolerance >= 0.0 { none } else { :negative_tolerance }
+}
+
+pub fn Axis.bin_count(self) -> Int { @edges.size - 1 }
+
+// Whether the value is anywhere on the axis. NaN isn't.
+pub fn Axis.covers(self, value: F64) -> Bool { @edges[0] <= value <= @edges[@bin_count()] }
+
+// Whether the value belongs in the bin at this position.
+pub spec fn Axis.bin_holds(self, position: Int, value: F64) -> Bool {
+  0 <= position < @edges.size - 1
+    and @edges[position] <= value
+    and (value < @edges[position + 1]
+      or (position == @edges.size - 2 and value == @edges[position + 1]))
+}
+
+fn Axis.position_of(self, value: F64) -> Int? {
+  claim (result is not none) == @covers(value)
+  claim if result is some(position) { @bin_holds(position, value) }
+
+  if not @covers(value) { return none }
+  var low = 0, high = @bin_count()
+  while high - low > 1 {
+    invariant 0 <= low < high <= @bin_count() and @edges[low] <= value <= @edges[high]
+    invariant value < @edges[high] or high == @bin_count()
+    decreases high - low
+
+    middle = low + (high - low) / 2
+    if @edges[middle] <= value { low = middle } else { high = middle }
+  }
+
+  low
+}
+
+// A bin's position on each axis.
+pub type Address = List<Int>
+
+// Returns the bin that these conditions fall in, or none if they're off the grid.
+pub fn locate(axes: [Axis], conditions: [F64]) -> Address? {
+  require conditions.size == axes.size
+
+  claim (result is not none) == every i, axis in axes { axis.covers(conditions[i]) }
+  claim if result is some(address) {
+    address.size == axes.size
+      and every i, axis in axes { axis.bin_holds(address[i], conditions[i]) }
+  }
+
+  var address = List<Int>()
+  for i, axis in axes { address.push(try axis.position_of(conditions[i])) }
+  address
+}

@@ -1,0 +1,40 @@
+test "a bin includes its lower edge, and the last one its upper edge too" {
+  axes = [Axis.new("flow", [10.0, 20.0, 50.0], tolerance: 1.0)]
+  expect locate(axes, [10.0]) == [0]
+  expect locate(axes, [19.999]) == [0]
+  expect locate(axes, [20.0]) == [1]
+  expect locate(axes, [50.0]) == [1]
+  expect locate(axes, [each(9.999, 50.001, F64.nan(), F64.infinity())]) is none
+}
+
+test "conditions are on the grid only if each is on its axis" {
+  axes = [Axis.even("flow", 0.0, 100.0, 10, 1.0), Axis.even("head", -5.0, 5.0, 2, 1.0)]
+  expect locate(axes, [35.0, -1.0]) == [3, 0]
+  expect locate(axes, [35.0, 6.0]) is none
+}
+
+test "even edges are the numbers that a person would write" {
+  expect Axis.even("load", 0.0, 1.0, 10, 0.0).edges[3] == 0.3
+  expect Axis.even("load", 0.2, 0.9, 7, 0.0).edges.last() == 0.9
+}
+
+test "an axis that makes no sense is refused" {
+  expect Axis.new("x", [1.0], 0.0) fails InvalidAxis { problem: :no_bins, .. }
+  expect Axis.even("x", 0.0, 1.0, each(0, -1), 0.0) fails InvalidAxis { problem: :no_bins, .. }
+  expect Axis.new("x", [1.0, each(1.0, 0.0)], 0.0) fails InvalidAxis {
+    problem: :edges_out_of_order,
+    ..,
+  }
+
+  expect Axis.new("x", [0.0, each(1e101, F64.nan())], 0.0) fails InvalidAxis {
+    problem: :edge_too_large,
+    ..,
+  }
+
+  expect Axis.new("x", [0.0, 1.0], each(-1.0, F64.nan())) fails InvalidAxis {
+    problem: :negative_tolerance,
+    ..,
+  }
+}
+
+expect "{InvalidAxis { name: "flow", problem: :no_bins }}" == "the axis flow needs at least one bin"
