@@ -3,8 +3,23 @@
 
 pub module
 
+import ./curve
 import ./grid
+import ./learner
+import ./settings
 
+// Choosing how to learn.
+pub type Settings = settings.Settings
+pub type Output = settings.Output
+pub type Direction = settings.Direction
+pub type InvalidSettings = settings.InvalidSettings
 pub type Axis = grid.Axis
 pub type AxisProblem = grid.AxisProblem
 pub type InvalidAxis = grid.InvalidAxis
+
+// Learning a curve.
+pub type Learner = learner.Learner
+pub type Curve = curve.Curve
+pub type Outcome = curve.Outcome
+pub type Tally = curve.Tally
+pub type WrongConditionCount = curve.WrongConditionCount

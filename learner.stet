@@ -1,0 +1,100 @@
+// Takes a stream of readings, and folds the steady ones into a curve.
+
+import ./curve { Curve, Outcome, Tally, WrongConditionCount }
+import ./grid { Address, locate }
+import ./settings { InvalidSettings, Settings }
+import ./steadiness { Detector }
+
+// `curve` is what has been learned so far.
+pub type Learner { pub readonly curve: Curve, detector: Detector }
+
+pub fn Learner.new(settings: Settings) -> Learner fails InvalidSettings {
+  claim if succeeds {
+    result.curve.tally == Tally {} and result.curve.bins.is_empty()
+  }
+
+  if settings.problem() is some(problem) { fail problem }
+  Learner { curve: Curve.empty(settings), detector: detector_for(settings) }
+}
+
+// The detector watches each condition, and then the output.
+fn detector_for(settings: Settings) -> Detector {
+  var tolerances = settings.axes.map(axis => axis.tolerance)
+  tolerances.push(settings.output.tolerance else F64.infinity())
+  Detector.new(tolerances, settings.settle_time, settings.max_gap)
+}
+
+// Counts a reading, and returns what became of it. The conditions are in the order of the axes. A
+// reading that's both out of range and unsteady is counted as out of range.
+pub fn Learner.add(edit self, time: Moment, conditions: [F64], output: F64) -> Outcome
+    fails WrongConditionCount {
+  spec before = old @curve
+  spec axes = before.settings.axes
+
+  claim fails == (conditions.size != axes.size)
+  claim if fails { identical(self, old self) }
+  claim identical(@curve.settings, before.settings)
+
+  // The reading is counted once, under the outcome that's returned.
+  claim if succeeds {
+    @curve.tally.binned == before.tally.binned + one_if(result == :binned)
+      and @curve.tally.unsteady == before.tally.unsteady + one_if(result == :unsteady)
+      and @curve.tally.out_of_range == before.tally.out_of_range + one_if(result == :out_of_range)
+  }
+
+  claim if succeeds {
+    (result != :out_of_range)
+      == (before.settings.output.low <= output <= before.settings.output.high
+        and every i, axis in axes {
+          axis.edges[0] <= conditions[i] <= axis.edges[axis.edges.size - 1]
+        })
+  }
+
+  // Only a binned reading shapes the curve, and only in the bin where it belongs.
+  claim if succeeds and result != :binned { identical(@curve.bins, before.bins) }
+  claim if succeeds {
+    every address: Address {
+      identical(@curve.bins.get(address), before.bins.get(address))
+        or (address.size == axes.size
+          and every i, axis in axes { axis.bin_holds(address[i], conditions[i]) })
+    }
+  }
+
+  @curve.check_condition_count(conditions)
+
+  // After a faulty reading, there's no telling what the machine was doing.
+  if not (@curve.settings.output.accepts(output) and conditions.all(x => x.is_finite())) {
+    @detector.restart()
+    @curve.count_out_of_range()
+    return :out_of_range
+  }
+
+  // Conditions that are off the grid are watched too, so that hovering at its edge can be steady.
+  var values = copy conditions
+  values.push(output)
+  is_steady = @detector.observe(time, values)
+
+  address = locate(@curve.settings.axes, conditions) else {
+    @curve.count_out_of_range()
+    return :out_of_range
+  }
+
+  if not is_steady {
+    @curve.count_unsteady()
+    return :unsteady
+  }
+
+  @curve.fold_in(address, conditions)
+  :binned
+}
+
+// Returns a copy of the curve as it is now, which later readings don't change.
+pub fn Learner.freeze(self) -> Curve {
+  claim identical(result, @curve)
+
+  @curve
+}
+
+spec fn one_if(condition: Bool) -> Int {
+  if condition { 1 } else { 0 }
+}
