@@ -1,28 +1,55 @@
 // What's kept of the steady readings in one bin. Its size doesn't grow with their number.
 
+import ./fit { Estimate, Fit }
+import ./moments { Moments }
+
 // A range of one condition, including both ends.
 pub data Span { low: F64, high: F64 }
 
 // `seen` has the lowest and highest value of each condition among the readings.
-pub type Bin { pub readonly count: Int, pub readonly seen: List<Span> } where count >= 1
+pub type Bin { pub readonly seen: List<Span>, moments: Moments }
 
-pub fn Bin.new(conditions: [F64]) -> Bin {
-  claim result.count == 1 and result.seen.size == conditions.size
-  claim every i, x in conditions { identical(result.seen[i], Span { low: x, high: x }) }
+// A point is a reading's conditions, followed by its output.
+pub fn Bin.new(point: [F64]) -> Bin {
+  require point.size >= 1
 
-  Bin { count: 1, seen: conditions.map(x => Span { low: x, high: x }) }
+  claim result.count() == 1 and result.seen.size == point.size - 1
+  claim every i, span in result.seen { identical(span, Span { low: point[i], high: point[i] }) }
+
+  seen = point[..point.size - 1].map(x => Span { low: x, high: x })
+  Bin { seen, moments: Moments.new(point) }
 }
 
-pub fn Bin.add(edit self, conditions: [F64]) {
-  require conditions.size == @seen.size
+pub fn Bin.add(edit self, point: [F64]) {
+  require point.size == @seen.size + 1
 
-  claim @count == old @count + 1 and @seen.size == conditions.size
-  claim every i, x in conditions {
-    identical(@seen[i], Span { low: min((old @seen)[i].low, x), high: max((old @seen)[i].high, x) })
+  claim @count() == (old self).count() + 1 and @seen.size == old @seen.size
+  claim every i, span in old @seen {
+    identical(@seen[i], Span { low: min(span.low, point[i]), high: max(span.high, point[i]) })
   }
 
-  @count += 1
+  @moments.add(point)
   for i, edit span in @seen {
-    span = Span { low: min(span.low, conditions[i]), high: max(span.high, conditions[i]) }
+    span = Span { low: min(span.low, point[i]), high: max(span.high, point[i]) }
   }
+}
+
+pub fn Bin.count(self) -> Int { @moments.count }
+
+// Whether each condition lies between values that this bin has seen.
+pub spec fn Bin.spans(self, conditions: [F64]) -> Bool {
+  every i, span in @seen { span.low <= conditions[i] <= span.high }
+}
+
+// Returns the typical output, or none if that would mean going beyond the readings.
+pub fn Bin.estimate(self, conditions: [F64]) -> Estimate? {
+  require conditions.size == @seen.size, @count() >= conditions.size + 2
+
+  claim (result is not none) == @spans(conditions)
+
+  for i, span in @seen {
+    if not (span.low <= conditions[i] <= span.high) { return none }
+  }
+
+  Fit.new(@moments).estimate(conditions)
 }

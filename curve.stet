@@ -1,7 +1,8 @@
 // A grid of bins, with a count of what became of every reading.
 
 import ./bin { Bin }
-import ./grid { Address }
+import ./fit { Estimate }
+import ./grid { Address, locate }
 import ./settings { Settings }
 
 pub type Outcome = binned | unsteady | out_of_range
@@ -17,7 +18,7 @@ pub type Curve {
   internal readonly bins: Map<Address, Bin>,
 }
   claim @settings.problem() is none
-  claim @tally.binned == @bins.values().sum(bin => bin.count)
+  claim @tally.binned == @bins.values().sum(bin => bin.count())
 
 internal fn Curve.empty(settings: Settings) -> Curve {
   proved require settings.problem() is none
@@ -29,17 +30,44 @@ internal fn Curve.count_unsteady(edit self) { @tally.unsteady += 1 }
 
 internal fn Curve.count_out_of_range(edit self) { @tally.out_of_range += 1 }
 
-internal fn Curve.fold_in(edit self, address: Address, conditions: [F64]) {
+internal fn Curve.fold_in(edit self, address: Address, point: [F64]) {
   if edit @bins.get(address) is some(bin) {
-    bin.add(conditions)
+    bin.add(point)
   } else {
-    @bins[address] = Bin.new(conditions)
+    @bins[address] = Bin.new(point)
   }
 
   @tally.binned += 1
 }
 
-internal fn Curve.readings_in(self, address: Address) -> Int { @bins.get(address)?.count else 0 }
+internal fn Curve.readings_in(self, address: Address) -> Int { @bins.get(address)?.count() else 0 }
+
+// Returns the bin if it has enough evidence to be used.
+internal fn Curve.usable_bin(self, address: Address) -> read Bin? {
+  bin = try @bins.get(address)
+  if bin.count() >= @settings.min_readings { bin } else { none }
+}
+
+// `not_observed` means that the bin has enough readings, but these conditions lie beyond them.
+pub type Expectation = known(Estimate) | out_of_range | too_few_readings | not_observed
+
+// Returns the typical output under these conditions, or the reason that it isn't known.
+pub fn Curve.expected(self, conditions: [F64]) -> Expectation fails WrongConditionCount {
+  claim fails == (conditions.size != @settings.axes.size)
+  claim if succeeds {
+    (result is :known(_))
+      == (locate(@settings.axes, conditions) is some(address)
+        and @bins.get(address) is some(bin)
+        and bin.count() >= @settings.min_readings
+        and bin.spans(conditions))
+  }
+
+  @check_condition_count(conditions)
+  address = locate(@settings.axes, conditions) else return :out_of_range
+  bin = @usable_bin(address) else return :too_few_readings
+  estimate = bin.estimate(conditions) else return :not_observed
+  :known(estimate)
+}
 
 // A reading or a query didn't have one condition for each axis.
 pub data WrongConditionCount { expected: Int, given: Int }

@@ -70,9 +70,9 @@ pub fn Learner.add(edit self, time: Moment, conditions: [F64], output: F64) -> O
   }
 
   // Conditions that are off the grid are watched too, so that hovering at its edge can be steady.
-  var values = copy conditions
-  values.push(output)
-  is_steady = @detector.observe(time, values)
+  var point = copy conditions
+  point.push(output)
+  is_steady = @detector.observe(time, point)
 
   address = locate(@curve.settings.axes, conditions) else {
     @curve.count_out_of_range()
@@ -84,7 +84,7 @@ pub fn Learner.add(edit self, time: Moment, conditions: [F64], output: F64) -> O
     return :unsteady
   }
 
-  @curve.fold_in(address, conditions)
+  @curve.fold_in(address, point)
   :binned
 }
 

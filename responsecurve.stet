@@ -4,6 +4,7 @@
 pub module
 
 import ./curve
+import ./fit
 import ./grid
 import ./learner
 import ./settings
@@ -23,3 +24,7 @@ pub type Curve = curve.Curve
 pub type Outcome = curve.Outcome
 pub type Tally = curve.Tally
 pub type WrongConditionCount = curve.WrongConditionCount
+
+// Reading a curve.
+pub type Expectation = curve.Expectation
+pub type Estimate = fit.Estimate

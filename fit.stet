@@ -1,0 +1,79 @@
+// Fits a line, or a plane for several conditions, through the readings of one bin.
+//
+// A bin's plain average wouldn't do. Output varies across a bin, so a machine that moved from one
+// end of it to the other would seem to have changed.
+
+import math
+import ./moments { Moments }
+
+// A condition is left out of the fit if the others explain all but this share of its variance,
+// since the rest could be rounding error.
+const negligible_share = 1e-9
+
+// `standard_error` is the uncertainty of the typical output, and `scatter` is the standard
+// deviation of single readings around it.
+pub data Estimate { output: F64, standard_error: F64, scatter: F64, readings: Int }
+
+// A weighted sum of the variables, measured from their means, and the sum of its squares over the
+// readings.
+data Component { weights: List<F64>, squares: F64 }
+
+// The fit is by least squares. The components are the conditions, each less what the earlier ones
+// explain of it, and the residual is the output, less what they all explain.
+pub type Fit { moments: read Moments, components: List<Component>, residual: Component }
+
+pub fn Fit.new(moments: Moments) -> Fit {
+  output = moments.means.size - 1
+  var components = List<Component>()
+  for condition in 0..output {
+    component = unexplained_part(moments, condition, components)
+    if component.squares > rounding_floor(moments, condition) { components.push(component) }
+  }
+
+  residual = unexplained_part(moments, output, components)
+  Fit { moments, components, residual }
+}
+
+fn rounding_floor(moments: Moments, variable: Int) -> F64 {
+  max(moments.deviations.at(variable, variable) * negligible_share, F64.smallest_normal())
+}
+
+// One step of Gram-Schmidt.
+fn unexplained_part(moments: Moments, variable: Int, earlier: [Component]) -> Component {
+  var weights = List.filled(moments.means.size, 0.0)
+  weights[variable] = 1.0
+  for component in earlier {
+    slope = moments.deviations.between(weights, component.weights) / component.squares
+    for i, edit weight in weights { weight -= slope * component.weights[i] }
+  }
+
+  // Rounding can take a perfect fit just below zero.
+  squares = max(moments.deviations.between(weights, weights), 0.0)
+  Component { weights, squares }
+}
+
+// It takes two more readings than there are conditions to be sure of having some scatter to
+// measure.
+pub fn Fit.estimate(self, conditions: [F64]) -> Estimate {
+  require @moments.count >= conditions.size + 2
+
+  readings = @moments.count
+  scatter = (@residual.squares / F64(readings - 1 - @components.size)).sqrt()
+  leverage = 1.0 / F64(readings)
+    + math.sum_of(@components, component => @leverage_along(component, conditions))
+
+  // The fit passes through the means, and on it the residual is zero.
+  output = @moments.means[conditions.size] - @value_of(@residual, conditions)
+  Estimate { output, standard_error: scatter * leverage.sqrt(), scatter, readings }
+}
+
+fn Fit.leverage_along(self, component: Component, conditions: [F64]) -> F64 {
+  @value_of(component, conditions).powi(2) / component.squares
+}
+
+// A component's value at these conditions and the mean output.
+fn Fit.value_of(self, component: Component, conditions: [F64]) -> F64 {
+  var sum = 0.0
+  for i, x in conditions { sum += component.weights[i] * (x - @moments.means[i]) }
+  sum
+}

@@ -1,0 +1,48 @@
+// Running statistics of points, each of which is a reading's conditions followed by its output.
+
+// Means and covariances are updated by Welford's method, which stays accurate when the values are
+// large and their spread is small.
+pub type Moments {
+  pub readonly count: Int,
+  pub readonly means: List<F64>,
+  pub readonly deviations: Products,
+} where count >= 1
+
+pub fn Moments.new(point: [F64]) -> Moments {
+  Moments { count: 1, means: copy point, deviations: Products.zero(point.size) }
+}
+
+pub fn Moments.add(edit self, point: [F64]) {
+  require point.size == @means.size
+
+  @count += 1
+  @deviations.add_difference(point, @means, weight: F64(@count - 1) / F64(@count))
+  for i, edit mean in @means { mean += (point[i] - mean) / F64(@count) }
+}
+
+// The sums of the products of each pair of variables. They're symmetric, so each row stops at the
+// diagonal.
+pub type Products { rows: List<List<F64>> }
+
+fn Products.zero(size: Size) -> Products {
+  Products { rows: List.filled_by(size, i => List.filled(i + 1, 0.0)) }
+}
+
+fn Products.add_difference(edit self, a: [F64], b: [F64], weight: F64) {
+  for i, edit row in @rows {
+    weighted = (a[i] - b[i]) * weight
+    for j, edit sum in row { sum += weighted * (a[j] - b[j]) }
+  }
+}
+
+pub fn Products.at(self, i: Int, j: Int) -> F64 { @rows[max(i, j)][min(i, j)] }
+
+// The sum of the products of two new variables, each of which is a weighted sum of the old ones.
+pub fn Products.between(self, left: [F64], right: [F64]) -> F64 {
+  var sum = 0.0
+  for i, left_weight in left {
+    for j, right_weight in right { sum += left_weight * (@at(i, j) * right_weight) }
+  }
+
+  sum
+}

@@ -1,0 +1,58 @@
+import random
+import responsecurve { Axis, Settings, WrongConditionCount }
+import ./helpers { estimate_at, learn, settings_for, sweep }
+
+test "the expected output follows the slope within a bin" {
+  curve = learn(settings_for(["flow"]), sweep(41.0, 49.0, 9, flow => 2.0 * flow))
+  flow = each(41.0, 42.5, 49.0)
+  estimate = estimate_at(curve, [flow])
+  expect estimate.output.is_near(2.0 * flow, 1e-9) and estimate.readings == 9
+}
+
+test "the curve isn't extended, or bridged between bins" {
+  points =
+    sweep(41.0, 43.0, 4, _ => 1.0) + sweep(51.0, 53.0, 3, _ => 1.0) + sweep(71.0, 79.0, 9, _ => 1.0)
+  curve = learn(settings_for(["flow"]), points)
+  expect curve.expected([each(40.999, 43.001, 79.5)]) is :not_observed
+  expect curve.expected([each(5.0, 52.0, 65.0, 100.0)]) is :too_few_readings
+  expect curve.expected([each(-0.1, 100.1, F64.nan())]) is :out_of_range
+  expect curve.expected([]) fails WrongConditionCount { expected: 1, given: 0 }
+}
+
+type Level = Int where 0 <= it <= 29
+
+test "an output is known just where enough readings lie on both sides" (
+  levels: List<Level>,
+  at: Level,
+) {
+  curve = learn(settings_for(["flow"]), levels.map(level => [F64(level), 1.0]))
+  neighbors = levels.filter(level => level / 10 == at / 10)
+  is_surrounded = neighbors.any(level => level <= at) and neighbors.any(level => level >= at)
+  expect (curve.expected([F64(at)]) is :known(_)) == (neighbors.size >= 4 and is_surrounded)
+}
+
+test "two standard errors hold the true output about 19 times in 20" {
+  var rng = random.new(7), hits = 0
+  for _ in 0..1000 {
+    curve = learn(settings_for(["flow"]), sweep(40.0, 49.0, 60, flow => 2.0 * flow + rng.normal()))
+    estimate = estimate_at(curve, [42.0])
+    if (estimate.output - 84.0).abs() <= 2.0 * estimate.standard_error { hits += 1 }
+  }
+
+  expect 930 <= hits <= 975
+}
+
+test "numbers of any size give finite estimates" (seed: u64) {
+  var rng = random.new(seed)
+  axes = ["a", "b"].map(name => Axis.new(name, [-1e100, 1e100], tolerance: 0.0))
+  scales = List.filled_by(
+    3,
+    _ => rng.choice([0.0, 1e-320, 1e-160, 1e-153, 1.0, 1e100]) else panic("empty"),
+  )
+  points = List.filled_by(6, _ => scales.map(scale => scale * F64(rng.between(-2, 2)) / 2.0))
+  curve = learn(Settings { ..settings_for([]), axes }, points)
+  for point in points {
+    estimate = estimate_at(curve, point[..2])
+    expect estimate.output.is_finite() and estimate.standard_error.is_finite()
+  }
+}

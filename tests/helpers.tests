@@ -1,0 +1,35 @@
+import responsecurve { Axis, Curve, Direction, Estimate, Learner, Output, Settings }
+
+// Each axis runs from 0 to 100 in bins of 10, and every reading is steady.
+pub fn settings_for(names: [Str], min_readings: Int = 4, better: Direction = :higher) -> Settings {
+  Settings {
+    axes: names.map(name => Axis.even(name, 0.0, 100.0, bins: 10, tolerance: 1.0)),
+    output: Output { better },
+    settle_time: 0s,
+    max_gap: 1s,
+    min_readings,
+  }
+}
+
+// Each point is some conditions, followed by an output.
+pub fn learn(settings: Settings, points: [List<F64>]) -> Curve {
+  var learner = Learner.new(settings)
+  for point in points {
+    _ = learner.add(Moment.epoch(), point[..point.size - 1], point[point.size - 1])
+  }
+
+  learner.freeze()
+}
+
+// Returns evenly spaced points of one condition, including both ends.
+pub fn sweep(low: F64, high: F64, count: Size, output: fn(F64) -> F64) -> List<List<F64>> {
+  List.filled_by(count, i => {
+    x = low + (high - low) * F64(i) / F64(count - 1)
+    [x, output(x)]
+  })
+}
+
+pub fn estimate_at(curve: Curve, conditions: [F64]) -> Estimate {
+  :known(estimate) = curve.expected(conditions) else panic("the output should be known")
+  estimate
+}
