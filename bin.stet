@@ -45,11 +45,15 @@ pub spec fn Bin.spans(self, conditions: [F64]) -> Bool {
 pub fn Bin.estimate(self, conditions: [F64]) -> Estimate? {
   require conditions.size == @seen.size, @count() >= conditions.size + 2
 
-  claim (result is not none) == @spans(conditions)
+  claim if result is not none { @spans(conditions) }
+  claim if result is none {
+    not @spans(conditions) or Fit.new(@moments).is_off_trend(conditions)
+  }
 
   for i, span in @seen {
     if not (span.low <= conditions[i] <= span.high) { return none }
   }
 
-  Fit.new(@moments).estimate(conditions)
+  fit = Fit.new(@moments)
+  if fit.is_off_trend(conditions) { none } else { fit.estimate(conditions) }
 }

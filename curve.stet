@@ -54,12 +54,16 @@ pub type Expectation = known(Estimate) | out_of_range | too_few_readings | not_o
 // Returns the typical output under these conditions, or the reason that it isn't known.
 pub fn Curve.expected(self, conditions: [F64]) -> Expectation fails WrongConditionCount {
   claim fails == (conditions.size != @settings.axes.size)
-  claim if succeeds {
-    (result is :known(_))
-      == (locate(@settings.axes, conditions) is some(address)
-        and @bins.get(address) is some(bin)
-        and bin.count() >= @settings.min_readings
-        and bin.spans(conditions))
+  claim if succeeds and result is :known(_) {
+    locate(@settings.axes, conditions) is some(address)
+      and @bins.get(address) is some(bin)
+      and bin.count() >= @settings.min_readings
+      and bin.spans(conditions)
+  }
+
+  claim if succeeds and locate(@settings.axes, conditions) is some(address) {
+    result is not :out_of_range
+      and (result is :too_few_readings) == (@readings_in(address) < @settings.min_readings)
   }
 
   @check_condition_count(conditions)

@@ -10,6 +10,9 @@ import ./moments { Moments }
 // since the rest could be rounding error.
 const negligible_share = 1e-9
 
+// How many standard deviations a combination of conditions may lie from the trend of the readings.
+const max_distance_from_trend = 4.0
+
 // `standard_error` is the uncertainty of the typical output, and `scatter` is the standard
 // deviation of single readings around it.
 pub data Estimate { output: F64, standard_error: F64, scatter: F64, readings: Int }
@@ -19,19 +22,30 @@ pub data Estimate { output: F64, standard_error: F64, scatter: F64, readings: In
 data Component { weights: List<F64>, squares: F64 }
 
 // The fit is by least squares. The components are the conditions, each less what the earlier ones
-// explain of it, and the residual is the output, less what they all explain.
-pub type Fit { moments: read Moments, components: List<Component>, residual: Component }
+// explain of it, and the residual is the output, less what they all explain. A component that
+// never varied has no slope to fit, and is kept in `unvaried`.
+pub type Fit {
+  moments: read Moments,
+  components: List<Component>,
+  unvaried: List<Component>,
+  residual: Component,
+}
 
 pub fn Fit.new(moments: Moments) -> Fit {
   output = moments.means.size - 1
-  var components = List<Component>()
+  var components = List<Component>(), unvaried = List<Component>()
   for condition in 0..output {
     component = unexplained_part(moments, condition, components)
-    if component.squares > rounding_floor(moments, condition) { components.push(component) }
+    floor = rounding_floor(moments, condition)
+    if component.squares > floor {
+      components.push(component)
+    } else {
+      unvaried.push(Component { ..component, squares: floor })
+    }
   }
 
   residual = unexplained_part(moments, output, components)
-  Fit { moments, components, residual }
+  Fit { moments, components, unvaried, residual }
 }
 
 fn rounding_floor(moments: Moments, variable: Int) -> F64 {
@@ -59,16 +73,30 @@ pub fn Fit.estimate(self, conditions: [F64]) -> Estimate {
 
   readings = @moments.count
   scatter = (@residual.squares / F64(readings - 1 - @components.size)).sqrt()
-  leverage = 1.0 / F64(readings)
-    + math.sum_of(@components, component => @leverage_along(component, conditions))
+  leverage = 1.0 / F64(readings) + @leverage(@components, conditions)
 
   // The fit passes through the means, and on it the residual is zero.
   output = @moments.means[conditions.size] - @value_of(@residual, conditions)
   Estimate { output, standard_error: scatter * leverage.sqrt(), scatter, readings }
 }
 
-fn Fit.leverage_along(self, component: Component, conditions: [F64]) -> F64 {
-  @value_of(component, conditions).powi(2) / component.squares
+// If conditions moved together, as a pump's flow and head do, a combination can be far from every
+// reading though each of its values was seen. It's then much further from the means, measured along
+// the components, than it is along the separate conditions.
+pub fn Fit.is_off_trend(self, conditions: [F64]) -> Bool {
+  jointly = @leverage(@components, conditions) + @leverage(@unvaried, conditions)
+  var separately = 0.0
+  for i, x in conditions {
+    squares = @moments.deviations.at(i, i)
+    if squares > 0.0 { separately += (x - @moments.means[i]).powi(2) / squares }
+  }
+
+  (jointly - separately) * F64(@moments.count) > max_distance_from_trend.powi(2)
+}
+
+// The squared distance from the means, as a share of the total for all the readings.
+fn Fit.leverage(self, components: [Component], conditions: [F64]) -> F64 {
+  math.sum_of(components, component => @value_of(component, conditions).powi(2) / component.squares)
 }
 
 // A component's value at these conditions and the mean output.

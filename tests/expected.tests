@@ -56,3 +56,35 @@ test "numbers of any size give finite estimates" (seed: u64) {
     expect estimate.output.is_finite() and estimate.standard_error.is_finite()
   }
 }
+
+// The head rises with the flow, so the readings lie along a diagonal of the bin.
+test "conditions that moved together say nothing of other combinations" {
+  var rng = random.new(3)
+  noise = each(0.0, 0.2)
+  points: List<List<F64>> = List.filled_by(200, _ => {
+    flow = 41.0 + 8.0 * rng.float()
+    [flow, 0.5 * flow + 1.0 + noise * rng.normal(), 3.0 * flow]
+  })
+
+  curve = learn(settings_for(["flow", "head"]), points)
+  expect points.all(point => curve.expected(point[..2]) is :known(_))
+  expect curve.expected([42.0, 25.0]) is :not_observed
+  expect curve.expected([48.0, 22.0]) is :not_observed
+}
+
+test "conditions that varied separately are known in every combination" {
+  var points = List<List<F64>>()
+  for flow in [41.0, 45.0, 49.0] {
+    for head in [21.0, 25.0, 29.0] { points.push([flow, head, flow - head]) }
+  }
+
+  curve = learn(settings_for(["flow", "head"]), points)
+  flow = each(41.0, 43.0, 49.0)
+  head = each(21.0, 28.0, 29.0)
+  expect estimate_at(curve, [flow, head]).output.is_near(flow - head, 1e-9)
+}
+
+test "one distant reading of a single condition is still observed" {
+  curve = learn(settings_for(["flow"]), sweep(41.0, 41.1, 500, flow => flow) + [[49.0, 49.0]])
+  expect estimate_at(curve, [49.0]).output.is_near(49.0, 1e-9)
+}
