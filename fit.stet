@@ -77,7 +77,21 @@ pub fn Fit.estimate(self, conditions: [F64]) -> Estimate {
 
   // The fit passes through the means, and on it the residual is zero.
   output = @moments.means[conditions.size] - @value_of(@residual, conditions)
-  Estimate { output, standard_error: scatter * leverage.sqrt(), scatter, readings }
+  standard_error = scatter * (leverage * @redundancy()).sqrt()
+  Estimate { output, standard_error, scatter, readings }
+}
+
+// How many readings it takes to learn as much as from one independent reading. Those that are close
+// in time tend to err alike, and without this, a faster logger would seem to give more certainty.
+fn Fit.redundancy(self) -> F64 {
+  if @residual.squares == 0.0 { return 1.0 }
+
+  // The Durbin-Watson statistic is about 2 for independent errors, and near 0 for a slow drift.
+  durbin_watson = @moments.steps.between(@residual.weights, @residual.weights) / @residual.squares
+  correlation = (1.0 - durbin_watson / 2.0).clamp(0.0, 1.0)
+
+  // At best each reading counts as one, and at worst they all do together.
+  min((1.0 + correlation) / (1.0 - correlation), F64(@moments.count))
 }
 
 // If conditions moved together, as a pump's flow and head do, a combination can be far from every

@@ -17,15 +17,18 @@ test "a line agrees with the textbook's formulas" (seed: u64) {
   mean_y = math.sum(ys) / n
   squares_x = math.sum_of(xs, x => (x - mean_x).powi(2))
   slope = math.sum_of_pairs(xs, ys, (x, y) => (x - mean_x) * (y - mean_y)) / squares_x
-  variance =
-    math.sum_of_pairs(xs, ys, (x, y) => (y - mean_y - slope * (x - mean_x)).powi(2)) / (n - 2.0)
+  errors = List.filled_by(xs.size, i => ys[i] - mean_y - slope * (xs[i] - mean_x))
+  variance = math.dot(errors, errors) / (n - 2.0)
+  steps = math.sum_of_pairs(errors[1..], errors[..errors.size - 1], (a, b) => (a - b).powi(2))
+  correlation = max(1.0 - steps / math.dot(errors, errors) / 2.0, 0.0)
+  independent_share = max((1.0 - correlation) / (1.0 + correlation), 1.0 / n)
 
   moments = moments_of(List.filled_by(xs.size, i => [xs[i], ys[i]]))
   estimate = Fit.new(moments).estimate([at])
   expect estimate.output.is_near(mean_y + slope * (at - mean_x), 1e-7)
   expect estimate.scatter.is_near(variance.sqrt(), 1e-6)
   expect estimate.standard_error.is_near(
-    (variance * (1.0 / n + (at - mean_x).powi(2) / squares_x)).sqrt(),
+    (variance * (1.0 / n + (at - mean_x).powi(2) / squares_x) / independent_share).sqrt(),
     1e-6,
   )
 }

@@ -1,15 +1,19 @@
 // Running statistics of points, each of which is a reading's conditions followed by its output.
 
 // Means and covariances are updated by Welford's method, which stays accurate when the values are
-// large and their spread is small.
+// large and their spread is small. `deviations` measures each point from the means, and `steps`
+// measures it from the point before.
 pub type Moments {
   pub readonly count: Int,
   pub readonly means: List<F64>,
   pub readonly deviations: Products,
+  pub readonly steps: Products,
+  latest: List<F64>,
 } where count >= 1
 
 pub fn Moments.new(point: [F64]) -> Moments {
-  Moments { count: 1, means: copy point, deviations: Products.zero(point.size) }
+  zero = Products.zero(point.size)
+  Moments { count: 1, means: copy point, deviations: zero, steps: zero, latest: copy point }
 }
 
 pub fn Moments.add(edit self, point: [F64]) {
@@ -18,6 +22,8 @@ pub fn Moments.add(edit self, point: [F64]) {
   @count += 1
   @deviations.add_difference(point, @means, weight: F64(@count - 1) / F64(@count))
   for i, edit mean in @means { mean += (point[i] - mean) / F64(@count) }
+  @steps.add_difference(point, @latest, weight: 1.0)
+  for i, edit value in @latest { value = point[i] }
 }
 
 // The sums of the products of each pair of variables. They're symmetric, so each row stops at the

@@ -88,3 +88,28 @@ test "one distant reading of a single condition is still observed" {
   curve = learn(settings_for(["flow"]), sweep(41.0, 41.1, 500, flow => flow) + [[49.0, 49.0]])
   expect estimate_at(curve, [49.0]).output.is_near(49.0, 1e-9)
 }
+
+test "the standard error is still honest when each error is much like the one before" {
+  var rng = random.new(7), hits = 0
+  for _ in 0..300 {
+    var error = rng.normal()
+    points: List<List<F64>> = List.filled_by(1000, _ => {
+      error = 0.9 * error + (1.0 - 0.81).sqrt() * rng.normal()
+      [42.0, 84.0 + error]
+    })
+
+    estimate = estimate_at(learn(settings_for(["flow"]), points), [42.0])
+    if (estimate.output - 84.0).abs() <= 2.0 * estimate.standard_error { hits += 1 }
+  }
+
+  expect 273 <= hits <= 294
+}
+
+test "logging each value 50 times gives no more certainty" {
+  var rng = random.new(7)
+  points = sweep(40.0, 49.0, 100, _ => rng.normal())
+  repeated = points.flat_map(point => List.filled(50, point))
+  once = estimate_at(learn(settings_for(["flow"]), points), [42.0])
+  often = estimate_at(learn(settings_for(["flow"]), repeated), [42.0])
+  expect once.standard_error <= often.standard_error <= 1.5 * once.standard_error
+}
