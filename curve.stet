@@ -2,7 +2,7 @@
 
 import ./bin { Bin }
 import ./fit { Estimate }
-import ./grid { Address, locate }
+import ./grid { Address, Region, all_addresses, is_on_grid, locate, region_at }
 import ./settings { Settings }
 
 pub type Outcome = binned | unsteady | out_of_range
@@ -71,6 +71,39 @@ pub fn Curve.expected(self, conditions: [F64]) -> Expectation fails WrongConditi
   bin = @usable_bin(address) else return :too_few_readings
   estimate = bin.estimate(conditions) else return :not_observed
   :known(estimate)
+}
+
+// A bin that has `readings` steady readings, and can't be used until it has `missing` more.
+pub data Need { region: Region, readings: Int, missing: Int }
+
+// Lists the bins that need more data, in the grid's order. That visits the whole grid, so if it's
+// vast, leave out the empty bins, and the work depends only on the data.
+pub fn Curve.needs(self, includes_empty: Bool = true) -> List<Need> {
+  claim every need in result {
+    need.readings == @readings_in(need.region.address)
+      and need.missing > 0
+      and need.readings + need.missing == @settings.min_readings
+  }
+
+  claim every address: Address {
+    if is_on_grid(@settings.axes, address)
+        and @usable_bin(address) is none
+        and (includes_empty or @bins.has(address)) {
+      any need in result { need.region.address == address }
+    }
+  }
+
+  addresses = if includes_empty { all_addresses(@settings.axes) } else { @bins.keys().sorted() }
+  var needs = List<Need>()
+  for address in addresses {
+    readings = @readings_in(address)
+    missing = @settings.min_readings - readings
+    if missing > 0 {
+      needs.push(Need { region: region_at(@settings.axes, address), readings, missing })
+    }
+  }
+
+  needs
 }
 
 // A reading or a query didn't have one condition for each axis.

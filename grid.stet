@@ -103,3 +103,64 @@ pub fn locate(axes: [Axis], conditions: [F64]) -> Address? {
   for i, axis in axes { address.push(try axis.position_of(conditions[i])) }
   address
 }
+
+// Whether this is the address of one of the grid's bins.
+pub spec fn is_on_grid(axes: [Axis], address: [Int]) -> Bool {
+  address.size == axes.size and every i, axis in axes { 0 <= address[i] < axis.edges.size - 1 }
+}
+
+// Lists every bin, with the last axis changing fastest.
+pub fn all_addresses(axes: [Axis]) -> List<Address> {
+  claim every address: Address { result.has(address) == is_on_grid(axes, address) }
+
+  var addresses: List<Address> = [[]]
+  for done, axis in axes {
+    invariant every address: Address { addresses.has(address) == is_on_grid(axes[..done], address) }
+
+    addresses = extended(addresses, axis.bin_count())
+  }
+
+  addresses
+}
+
+// Follows each prefix with each position.
+fn extended(prefixes: [Address], position_count: Size) -> List<Address> {
+  claim every address: Address {
+    result.has(address)
+      == (address.size >= 1
+        and 0 <= address[address.size - 1] < position_count
+        and any prefix in prefixes { prefix == address[..address.size - 1] })
+  }
+
+  var addresses = List<Address>()
+  for prefix in prefixes {
+    for position in 0..position_count { addresses.push(prefix + [position]) }
+  }
+
+  addresses
+}
+
+// The conditions that one bin stands for, with an interval for each axis.
+pub data Region { address: Address, intervals: List<Interval> }
+pub data Interval { name: Text, low: F64, high: F64 }
+
+Region is Shown {
+  fn text(self) -> Text {
+    @intervals.map(each => "{each.name} {each.low} to {each.high}").join(", ")
+  }
+}
+
+pub fn region_at(axes: [Axis], address: Address) -> Region {
+  claim result.address == address
+
+  var intervals = List<Interval>()
+  for i, axis in axes {
+    intervals.push(Interval {
+      name: axis.name,
+      low: axis.edges[address[i]],
+      high: axis.edges[address[i] + 1],
+    })
+  }
+
+  Region { address, intervals }
+}
