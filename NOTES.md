@@ -10,6 +10,6 @@
 2. A reading that's taken before the machine has settled never shapes the curve.
 3. I'm never given an expected output for conditions beyond those that were observed.
 4. A comparison uses only bins with enough evidence on both sides, and tells me the share that it left out.
-5. Running the same machine under other conditions doesn't look like wear.
+5. Running the same machine under other conditions doesn't look like wear, as long as my bins are narrow enough for its response to be nearly straight across each.
 6. A frozen baseline never changes.
 7. A bin is listed as needing data exactly when it has too few readings to be used.

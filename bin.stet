@@ -36,9 +36,12 @@ pub fn Bin.add(edit self, point: [F64]) {
 
 pub fn Bin.count(self) -> Int { @moments.count }
 
+pub fn Bin.mean_conditions(self) -> List<F64> { copy @moments.means[..@seen.size] }
+
 // Whether each condition lies between values that this bin has seen.
 pub spec fn Bin.spans(self, conditions: [F64]) -> Bool {
-  every i, span in @seen { span.low <= conditions[i] <= span.high }
+  conditions.size == @seen.size
+    and every i, span in @seen { span.low <= conditions[i] <= span.high }
 }
 
 // Returns the typical output, or none if that would mean going beyond the readings.

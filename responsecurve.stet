@@ -3,6 +3,7 @@
 
 pub module
 
+import ./comparison
 import ./curve
 import ./fit
 import ./grid
@@ -31,3 +32,19 @@ pub type Estimate = fit.Estimate
 pub type Need = curve.Need
 pub type Region = grid.Region
 pub type Interval = grid.Interval
+
+// Comparing two curves.
+pub type Mix = comparison.Mix
+pub type Comparison = comparison.Comparison
+pub type Shortfall = comparison.Shortfall
+pub type Coverage = comparison.Coverage
+pub type ComparedBin = comparison.ComparedBin
+pub type LeftOutBin = comparison.LeftOutBin
+pub type Exclusion = comparison.Exclusion
+pub type DifferentSettings = comparison.DifferentSettings
+
+// Measures the later curve against the baseline, under the same mix of conditions.
+pub fn compare(baseline: Curve, later: Curve, mix: Mix = :later) -> Comparison
+    fails DifferentSettings {
+  comparison.compare(baseline, later, mix)
+}

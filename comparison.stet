@@ -1,0 +1,224 @@
+// Measures a later curve against a baseline, bin by bin, under one mix of conditions.
+
+import math
+import ./curve { Curve, Tally }
+import ./fit { Estimate }
+import ./grid { Address, Region, region_at }
+import ./settings { Direction }
+
+// Which curve's conditions both are measured under. The later one's says what was really lost, and
+// the baseline's keeps the terms the same from one period to the next.
+pub type Mix = later | baseline
+
+// `shortfall` is none if no bin could be compared. Each bin that has a reading on either side is in
+// one of the two lists, which are in the grid's order.
+pub data Comparison {
+  shortfall: Shortfall?,
+  baseline: Coverage,
+  later: Coverage,
+  compared: List<ComparedBin>,
+  left_out: List<LeftOutBin>,
+}
+
+// `expected` is the baseline's output and `actual` is the later one's. `amount` is the difference,
+// which is positive if performance has got worse, and `standard_error` is its uncertainty.
+pub data Shortfall { expected: F64, actual: F64, amount: F64, standard_error: F64 }
+
+// Returns the amount as a fraction of what was expected, or none if that's too near zero.
+pub fn Shortfall.fraction(self) -> F64? {
+  fraction = @amount / @expected.abs()
+  if fraction.is_finite() { fraction } else { none }
+}
+
+// How many of one curve's binned readings were in bins that were compared, and how many weren't.
+pub data Coverage { tally: Tally, compared: Int, left_out: Int }
+
+// The share of the binned readings that was left out. It's 1 if nothing was compared.
+pub fn Coverage.share_left_out(self) -> F64 { @share_not_compared(@tally.binned) }
+
+// The share of all readings that wasn't compared, including those that never reached a bin.
+pub fn Coverage.share_unused(self) -> F64 { @share_not_compared(@tally.total()) }
+
+fn Coverage.share_not_compared(self, total: Int) -> F64 {
+  if @compared == 0 { 1.0 } else { F64(total - @compared) / F64(total) }
+}
+
+// Both curves are read at `conditions`, which are the bin's average in the chosen mix. `weight` is
+// its number of readings in that mix.
+pub data ComparedBin { region: Region, conditions: List<F64>, weight: Int, shortfall: Shortfall }
+
+pub data LeftOutBin { region: Region, reason: Exclusion }
+
+// A thin side has too few readings. With `different_conditions` both have enough, but the chosen
+// mix's average lies beyond what the other curve observed.
+pub type Exclusion = thin_baseline | thin_later | thin_both | different_conditions
+
+// Curves that were binned or filtered differently would differ even if the machine hadn't changed.
+pub data DifferentSettings {}
+
+DifferentSettings is Shown {
+  fn text(self) -> Text {
+    "curves can only be compared if they were learned with the same settings"
+  }
+}
+
+pub fn compare(baseline: Curve, later: Curve, mix: Mix = :later) -> Comparison
+    fails DifferentSettings {
+  claim fails == (baseline.settings != later.settings)
+
+  // A bin is compared only if both sides have enough readings, and have observed its conditions.
+  claim if succeeds {
+    every entry in result.compared { is_supported(entry, baseline) and is_supported(entry, later) }
+  }
+
+  claim if succeeds { (result.shortfall is none) == result.compared.is_empty() }
+  claim if succeeds {
+    accounts_for(result, result.baseline, baseline) and accounts_for(result, result.later, later)
+  }
+
+  if baseline.settings != later.settings { fail DifferentSettings {} }
+
+  var compared = List<ComparedBin>(), left_out = List<LeftOutBin>()
+  addresses = addresses_in_either(baseline, later)
+  for done, address in addresses {
+    invariant every entry in compared {
+      is_supported(entry, baseline) and is_supported(entry, later)
+    }
+
+    invariant readings_compared(compared, baseline) + readings_left_out(left_out, baseline)
+      == addresses[..done].sum(each => baseline.readings_in(each))
+    invariant readings_compared(compared, later) + readings_left_out(left_out, later)
+      == addresses[..done].sum(each => later.readings_in(each))
+
+    match compare_bin(baseline, later, address, mix) {
+      :compared(entry) => compared.push(entry)
+      :left_out(reason) =>
+        left_out.push(LeftOutBin { region: region_at(baseline.settings.axes, address), reason })
+    }
+  }
+
+  proof covers_every_reading(addresses, baseline)
+  proof covers_every_reading(addresses, later)
+  Comparison {
+    shortfall: overall_shortfall(compared),
+    baseline: coverage_of(baseline, compared),
+    later: coverage_of(later, compared),
+    compared,
+    left_out,
+  }
+}
+
+fn addresses_in_either(baseline: Curve, later: Curve) -> List<Address> {
+  claim has_no_repeats(result)
+  claim every address: Address {
+    result.has(address) == (baseline.bins.has(address) or later.bins.has(address))
+  }
+
+  Set.of(baseline.bins.keys() + later.bins.keys()).keys().sorted()
+}
+
+type Verdict = compared(ComparedBin) | left_out(Exclusion)
+
+fn compare_bin(baseline: Curve, later: Curve, address: Address, mix: Mix) -> Verdict {
+  claim if result is :compared(entry) {
+    entry.region.address == address and is_supported(entry, baseline) and is_supported(entry, later)
+  }
+
+  before = baseline.usable_bin(address) else return :left_out(
+    if later.usable_bin(address) is none { :thin_both } else { :thin_baseline }
+  )
+
+  after = later.usable_bin(address) else return :left_out(:thin_later)
+  chosen = if mix == :later { after } else { before }
+  conditions = chosen.mean_conditions()
+  expected = before.estimate(conditions) else return :left_out(:different_conditions)
+  actual = after.estimate(conditions) else return :left_out(:different_conditions)
+  :compared(ComparedBin {
+    region: region_at(baseline.settings.axes, address),
+    conditions,
+    weight: chosen.count(),
+    shortfall: shortfall_between(expected, actual, baseline.settings.output.better),
+  })
+}
+
+fn shortfall_between(expected: Estimate, actual: Estimate, better: Direction) -> Shortfall {
+  amount = match better {
+    :higher => expected.output - actual.output
+    :lower => actual.output - expected.output
+  }
+
+  standard_error = expected.standard_error.hypot(actual.standard_error)
+  Shortfall { expected: expected.output, actual: actual.output, amount, standard_error }
+}
+
+// The weighted mean of the bins, whose errors are taken to be independent.
+fn overall_shortfall(bins: [ComparedBin]) -> Shortfall? {
+  if bins.is_empty() { return none }
+  total = math.sum_of(bins, bin => F64(bin.weight))
+  var sum = Shortfall { expected: 0.0, actual: 0.0, amount: 0.0, standard_error: 0.0 }
+  for bin in bins {
+    share = F64(bin.weight) / total
+    sum.expected += share * bin.shortfall.expected
+    sum.actual += share * bin.shortfall.actual
+    sum.amount += share * bin.shortfall.amount
+    sum.standard_error = sum.standard_error.hypot(share * bin.shortfall.standard_error)
+  }
+
+  sum
+}
+
+fn coverage_of(curve: Curve, bins: [ComparedBin]) -> Coverage {
+  compared = bins.sum(bin => curve.readings_in(bin.region.address))
+  Coverage { tally: curve.tally, compared, left_out: curve.tally.binned - compared }
+}
+
+// The rest is only for the claims, and is never compiled.
+
+spec fn is_supported(entry: ComparedBin, curve: Curve) -> Bool {
+  curve.bins.get(entry.region.address) is some(bin)
+    and bin.count() >= curve.settings.min_readings
+    and bin.spans(entry.conditions)
+}
+
+// The counts are those of the two lists, and between them they have each binned reading.
+spec fn accounts_for(comparison: Comparison, coverage: Coverage, curve: Curve) -> Bool {
+  coverage.tally == curve.tally
+    and coverage.compared == readings_compared(comparison.compared, curve)
+    and coverage.left_out == readings_left_out(comparison.left_out, curve)
+    and coverage.compared + coverage.left_out == curve.tally.binned
+}
+
+spec fn readings_compared(bins: [ComparedBin], curve: Curve) -> Int {
+  bins.sum(bin => curve.readings_in(bin.region.address))
+}
+
+spec fn readings_left_out(bins: [LeftOutBin], curve: Curve) -> Int {
+  bins.sum(bin => curve.readings_in(bin.region.address))
+}
+
+spec fn has_no_repeats(addresses: [Address]) -> Bool {
+  every address: Address { addresses.count_of(address) <= 1 }
+}
+
+proof fn covers_every_reading(addresses: [Address], curve: Curve) {
+  require has_no_repeats(addresses), every address, _ in curve.bins { addresses.has(address) }
+
+  claim addresses.sum(address => curve.readings_in(address)) == curve.tally.binned
+
+  spec keys = curve.bins.keys()
+  spec visited = addresses.filter(address => curve.bins.has(address))
+  prove addresses.sum(address => curve.readings_in(address))
+    == visited.sum(address => curve.readings_in(address))
+  prove every address: Address {
+    keys.count_of(address) == if curve.bins.has(address) { 1 } else { 0 }
+  }
+
+  prove every address: Address {
+    visited.count_of(address) == if curve.bins.has(address) { 1 } else { 0 }
+  }
+
+  permutation_sum(visited, keys, address => curve.readings_in(address))
+  prove keys.map(address => curve.readings_in(address))
+    == curve.bins.values().map(bin => bin.count())
+  prove keys.sum(address => curve.readings_in(address)) == curve.tally.binned
+}

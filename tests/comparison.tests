@@ -1,0 +1,104 @@
+import random
+import responsecurve { Comparison, DifferentSettings, Direction, Mix, Settings, Shortfall, compare }
+import ./helpers { learn, settings_for, sweep }
+
+fn compare_points(
+  before: [List<F64>],
+  after: [List<F64>],
+  mix: Mix = :later,
+  better: Direction = :higher,
+) -> Comparison {
+  settings = settings_for(["wind"], better: better)
+  compare(learn(settings, before), learn(settings, after), mix)
+}
+
+fn shortfall_of(comparison: Comparison) -> Shortfall {
+  comparison.shortfall else panic("nothing was compared")
+}
+
+fn level(wind: F64, output: F64, count: Size) -> List<List<F64>> {
+  List.filled(count, [wind, output])
+}
+
+test "a windier month doesn't hide wear" {
+  before = level(15.0, 100.0, 30) + level(55.0, 500.0, 10)
+  after = level(15.0, 90.0, 10) + level(55.0, 400.0, 30)
+  shortfall = shortfall_of(compare_points(before, after))
+  expect shortfall
+    == Shortfall { expected: 400.0, actual: 322.5, amount: 77.5, standard_error: 0.0 }
+  expect shortfall.fraction() == 0.19375
+  expect shortfall_of(compare_points(before, after, :baseline)).amount == 32.5
+}
+
+test "a pump that draws more has a positive shortfall" {
+  comparison = compare_points(level(15.0, 10.0, 4), level(15.0, 11.0, 4), better: :lower)
+  expect shortfall_of(comparison).amount == 1.0 and shortfall_of(comparison).fraction() == 0.1
+}
+
+test "there's no fraction of nothing" {
+  expect shortfall_of(compare_points(level(1.0, 0.0, 4), level(1.0, -1.0, 4))).fraction() is none
+}
+
+test "moving within a bin doesn't look like wear" {
+  before = sweep(40.0, 49.9, 100, wind => 7.0 * wind)
+  after = sweep(41.0, 42.0, 100, wind => 7.0 * wind)
+  expect shortfall_of(compare_points(before, after)).amount.abs() < 1e-9
+}
+
+// The bin's plain average falls by 22%. A line through the cubic from 40 to 50 passes 0.7% below it
+// at 41.5, and that's all that is left.
+test "where the response bends within a bin, only the bend is left" {
+  before = sweep(40.0, 49.9, 100, wind => wind.powi(3))
+  after = sweep(41.0, 42.0, 100, wind => wind.powi(3))
+  shortfall = shortfall_of(compare_points(before, after))
+  expect (shortfall.amount / shortfall.expected).is_near(-0.007, 0.0002)
+}
+
+test "each bin that's left out is reported, with the reason and the share" {
+  before = level(5.0, 1.0, 4)
+    + level(15.0, 1.0, 3)
+    + level(25.0, 1.0, 4)
+    + level(35.0, 1.0, 1)
+    + level(41.0, 1.0, 4)
+  after = level(5.0, 1.0, 5)
+    + level(15.0, 9.0, 8)
+    + level(25.0, 9.0, 3)
+    + level(49.0, 9.0, 4)
+    + level(200.0, 9.0, 5)
+  comparison = compare_points(before, after)
+  expect comparison.left_out.map(bin => "{bin.region}: {bin.reason.name}") == [
+    "wind 10 to 20: thin_baseline",
+    "wind 20 to 30: thin_later",
+    "wind 30 to 40: thin_both",
+    "wind 40 to 50: different_conditions",
+  ]
+
+  expect shortfall_of(comparison).amount == 0.0
+  expect comparison.baseline.left_out == 12 and comparison.baseline.share_left_out() == 0.75
+  expect comparison.later.share_left_out() == 0.75 and comparison.later.share_unused() == 0.8
+}
+
+test "with nothing in common there's no shortfall, and everything is left out" {
+  comparison = compare_points(level(5.0, 1.0, 9), level(15.0, 1.0, each(0, 9)))
+  expect comparison.shortfall is none
+  expect comparison.baseline.share_left_out() == 1.0 and comparison.later.share_left_out() == 1.0
+}
+
+test "curves with different settings aren't compared" {
+  settings = settings_for(["wind"])
+  for other in [settings_for(["flow"]), Settings { ..settings, settle_time: 1s }] {
+    expect compare(learn(settings, []), learn(other, [])) fails DifferentSettings {}
+  }
+}
+
+test "two standard errors hold the true shortfall about 19 times in 20" {
+  var rng = random.new(11), hits = 0
+  for _ in 0..600 {
+    before = sweep(20.0, 49.9, 300, wind => 3.0 * wind + 2.0 * rng.normal())
+    after = sweep(27.0, 43.0, 200, wind => 3.0 * wind - 1.5 + rng.normal())
+    shortfall = shortfall_of(compare_points(before, after))
+    if (shortfall.amount - 1.5).abs() <= 2.0 * shortfall.standard_error { hits += 1 }
+  }
+
+  expect 558 <= hits <= 585
+}
