@@ -1,6 +1,8 @@
 // What's kept of the steady readings in one bin. Its size doesn't grow with their number.
 
+import json { Json }
 import ./fit { Estimate, Fit }
+import ./grid { Address, Axis, locate }
 import ./moments { Moments }
 
 // A range of one condition, including both ends.
@@ -8,6 +10,8 @@ pub data Span { low: F64, high: F64 }
 
 // `seen` has the lowest and highest value of each condition among the readings.
 pub type Bin { pub readonly seen: List<Span>, moments: Moments }
+
+pub Bin is Json
 
 // A point is a reading's conditions, followed by its output.
 pub fn Bin.new(point: [F64]) -> Bin {
@@ -59,4 +63,13 @@ pub fn Bin.estimate(self, conditions: [F64]) -> Estimate? {
 
   fit = Fit.new(@moments)
   if fit.is_off_trend(conditions) { none } else { fit.estimate(conditions) }
+}
+
+// Whether a saved bin is complete, and has only seen conditions that belong at its address.
+pub fn Bin.is_sound(self, axes: [Axis], address: Address) -> Bool {
+  @seen.size == axes.size
+    and @moments.is_sound(axes.size + 1)
+    and @seen.all(span => span.low <= span.high)
+    and locate(axes, @seen.map(span => span.low)) == address
+    and locate(axes, @seen.map(span => span.high)) == address
 }

@@ -1,5 +1,6 @@
 // A grid of bins, with a count of what became of every reading.
 
+import json { Json }
 import ./bin { Bin }
 import ./fit { Estimate }
 import ./grid { Address, Region, all_addresses, is_on_grid, locate, region_at }
@@ -120,4 +121,27 @@ internal fn Curve.check_condition_count(self, conditions: [F64]) fails WrongCond
   if conditions.size != expected {
     fail WrongConditionCount { expected, given: conditions.size }
   }
+}
+
+// This line isn't public, so that every curve that's read goes through from_json's checks.
+Curve is Json { is_saved = true }
+
+pub data InvalidCurve { reason: Text }
+
+InvalidCurve is Shown {
+  fn text(self) -> Text { "can't read the curve: {@reason}" }
+}
+
+// Returns the whole curve as text, so that a baseline can be kept for as long as the machine is.
+pub fn Curve.to_json(self) -> Text { json.encode(self) }
+
+pub fn Curve.from_json(source: [u8]) -> Curve fails InvalidCurve {
+  curve = json.decode_saved<Curve>(source) catch e { fail InvalidCurve { reason: "{e}" } }
+  for address, bin in curve.bins {
+    if not bin.is_sound(curve.settings.axes, address) {
+      fail InvalidCurve { reason: "the bin at {address} is damaged" }
+    }
+  }
+
+  curve
 }

@@ -1,5 +1,7 @@
 // Divides the operating conditions into bins, with one axis for each condition.
 
+import json { Json }
+
 // The statistics add up the squares of readings, which would overflow with much larger numbers.
 pub const max_magnitude = 1e100
 
@@ -14,6 +16,7 @@ pub type Axis {
   claim @edges.size >= 2 and axis_problem(@edges, @tolerance) is none
 
 Axis is Equal
+pub Axis is Json
 
 pub table AxisProblem | message: Str {
   no_bins             | "needs at least one bin"

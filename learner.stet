@@ -17,6 +17,15 @@ pub fn Learner.new(settings: Settings) -> Learner fails InvalidSettings {
   Learner { curve: Curve.empty(settings), detector: detector_for(settings) }
 }
 
+// Goes on learning from a curve, such as one that was saved before a restart. It waits for the
+// machine to settle first, as a new learner does.
+pub fn Learner.resume(take curve: Curve) -> Learner {
+  claim identical(result.curve, old curve)
+
+  detector = detector_for(curve.settings)
+  Learner { curve, detector }
+}
+
 // The detector watches each condition, and then the output.
 fn detector_for(settings: Settings) -> Detector {
   var tolerances = settings.axes.map(axis => axis.tolerance)

@@ -1,5 +1,7 @@
 // Running statistics of points, each of which is a reading's conditions followed by its output.
 
+import json { Json }
+
 // Means and covariances are updated by Welford's method, which stays accurate when the values are
 // large and their spread is small. `deviations` measures each point from the means, and `steps`
 // measures it from the point before.
@@ -10,6 +12,8 @@ pub type Moments {
   pub readonly steps: Products,
   latest: List<F64>,
 } where count >= 1
+
+pub Moments is Json
 
 pub fn Moments.new(point: [F64]) -> Moments {
   zero = Products.zero(point.size)
@@ -26,9 +30,29 @@ pub fn Moments.add(edit self, point: [F64]) {
   for i, edit value in @latest { value = point[i] }
 }
 
+// Whether saved moments are complete for points of this size, and hold only finite numbers.
+pub fn Moments.is_sound(self, size: Int) -> Bool {
+  is_finite_row(@means, size)
+    and is_finite_row(@latest, size)
+    and @deviations.is_sound(size)
+    and @steps.is_sound(size)
+}
+
+fn is_finite_row(row: [F64], size: Int) -> Bool { row.size == size and row.all(x => x.is_finite()) }
+
 // The sums of the products of each pair of variables. They're symmetric, so each row stops at the
 // diagonal.
 pub type Products { rows: List<List<F64>> }
+
+pub Products is Json
+
+fn Products.is_sound(self, size: Int) -> Bool {
+  for i, row in @rows {
+    if not is_finite_row(row, i + 1) or row[i] < 0.0 { return false }
+  }
+
+  @rows.size == size
+}
 
 fn Products.zero(size: Size) -> Products {
   Products { rows: List.filled_by(size, i => List.filled(i + 1, 0.0)) }

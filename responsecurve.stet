@@ -22,6 +22,7 @@ pub type InvalidAxis = grid.InvalidAxis
 // Learning a curve.
 pub type Learner = learner.Learner
 pub type Curve = curve.Curve
+pub type InvalidCurve = curve.InvalidCurve
 pub type Outcome = curve.Outcome
 pub type Tally = curve.Tally
 pub type WrongConditionCount = curve.WrongConditionCount

@@ -1,5 +1,6 @@
 // What the user decides before learning starts.
 
+import time
 import ./grid { Axis, max_magnitude }
 
 // A reading has one condition for each axis. It's steady once every condition has stayed within its
@@ -8,8 +9,8 @@ import ./grid { Axis, max_magnitude }
 pub data Settings {
   axes: List<Axis>,
   output: Output,
-  settle_time: Duration,
-  max_gap: Duration,
+  settle_time: time.Seconds,
+  max_gap: time.Seconds,
   min_readings: Int = 30,
 }
 

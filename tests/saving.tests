@@ -1,0 +1,70 @@
+import random
+import responsecurve { Axis, Curve, InvalidCurve, Learner, Settings, Tally, compare }
+import ./helpers { learn, settings_for }
+
+fn random_points(seed: u64) -> List<List<F64>> {
+  var rng = random.new(seed)
+  List.filled_by(80, _ => [rng.float() * 25.0 - 1.0, rng.float() * 20.0, rng.normal()])
+}
+
+test "a saved curve gives the same answers" (seed: u64) {
+  settings = Settings { ..settings_for(["flow", "head"]), max_gap: 1_234_567us }
+  points = random_points(seed)
+  curve = learn(settings, points)
+  loaded = Curve.from_json(curve.to_json())
+  expect loaded.settings == settings and loaded.tally == curve.tally
+  expect points.all(point => loaded.expected(point[..2]) == curve.expected(point[..2]))
+  expect compare(loaded, curve) == compare(curve, curve)
+}
+
+test "an infinite tolerance is saved" {
+  settings = Settings { ..settings_for([]), axes: [Axis.new("x", [0.0, 1.0], F64.infinity())] }
+  expect Curve.from_json(learn(settings, []).to_json()).settings == settings
+}
+
+test "saving and resuming halfway loses nothing" (seed: u64) {
+  settings = settings_for(["flow", "head"])
+  points = random_points(seed)
+  var learner = Learner.resume(Curve.from_json(learn(settings, points[..40]).to_json()))
+  for point in points[40..] { _ = learner.add(Moment.epoch(), point[..2], point[2]) }
+  expect learner.freeze().to_json() == learn(settings, points).to_json()
+}
+
+test "a resumed learner waits for the machine to settle again" {
+  var first = Learner.new(Settings { ..settings_for(["flow"]), settle_time: 1s })
+  for second in 0..3 { _ = first.add(Moment.from_seconds(second), [5.0], 1.0) }
+  var resumed = Learner.resume(first.freeze())
+  for second in 3..6 { _ = resumed.add(Moment.from_seconds(second), [5.0], 1.0) }
+  expect resumed.curve.tally == Tally { binned: 4, unsteady: 2 }
+}
+
+fn saved_curve() -> Text {
+  learn(settings_for(["flow"]), [[41.0, 1.0], [43.0, 2.0]]).to_json()
+}
+
+test "a damaged curve is refused" {
+  (good, bad) = each(
+    (`"binned":2`, `"binned":3`),
+    (`"min_readings":4`, `"min_readings":1`),
+    (`[0,10,20`, `[0,20,10`),
+    (`[[[4],`, `[[[5],`),
+    (`[[[4],`, `[[[4,0],`),
+    (`"high":43`, `"high":53`),
+    (`"high":43`, `"high":40`),
+    (`"means":[42,1.5]`, `"means":[42]`),
+    (`"means":[42,1.5]`, `"means":[42,"NaN"]`),
+    (`[[2],[1,0.5]]`, `[[2],[1]]`),
+    (`[[2],[1,0.5]]`, `[[-2],[1,0.5]]`),
+    (`"tally"`, `"talon"`),
+  )
+
+  expect saved_curve().contains(good)
+  expect Curve.from_json(saved_curve().replace(good, bad)) fails InvalidCurve { .. }
+}
+
+test "a curve that's cut short is refused" {
+  saved = saved_curve()
+  for size in 0..saved.size {
+    expect Curve.from_json(saved.bytes[..size]) fails InvalidCurve { .. }
+  }
+}
