@@ -13,3 +13,17 @@
 5. Running the same machine under other conditions doesn't look like wear, as long as my bins are narrow enough for its response to be nearly straight across each.
 6. A frozen baseline never changes.
 7. A bin is listed as needing data exactly when it has too few readings to be used.
+
+## Other rules
+- A bin includes its lower edge. The last bin of an axis includes its upper edge too.
+- A reading that's both out of range and unsteady is counted as out of range.
+- A reading with a NaN, an infinity or an output outside its range is out of range, and starts the wait again. A finite condition that's off the grid doesn't, unless it moved by more than its tolerance.
+- A reading that's older than the one before starts the wait again. Readings with the same time are separate readings, so duplicates aren't detected.
+- A value is taken to hold until the next reading, so a jump is a transient even if readings are further apart than the settle time.
+- Edges and outputs lie from -1e100 to 1e100, so that their squares can be added up. `min_readings` is at least 2 more than the number of axes, so that a bin's scatter can be measured.
+- Nothing is interpolated between bins, even across the sliver between the last reading of one and the first of the next.
+- Curves are compared only if all their settings are equal.
+- A mix weights each bin by its number of readings, and not by time. A bin is compared at its average conditions in that mix, and is left out if the other curve hasn't observed those.
+- If no bin can be compared, there's no shortfall, and the share left out is 1, even for a curve with no readings.
+- A saved curve is refused if its counts, shape or ranges don't agree. It has no checksum, so a changed digit in a statistic isn't noticed.
+- A resumed learner waits for the machine to settle, as a new one does.
