@@ -62,8 +62,7 @@ DifferentSettings is Shown {
   }
 }
 
-pub fn compare(baseline: Curve, later: Curve, mix: Mix = :later) -> Comparison
-    fails DifferentSettings {
+pub fn compare(baseline: Curve, later: Curve, mix: Mix) -> Comparison fails DifferentSettings {
   claim fails == (baseline.settings != later.settings)
 
   // A bin is compared only if both sides have enough readings, and have observed its conditions.

@@ -1,5 +1,6 @@
 // Takes a stream of readings, and folds the steady ones into a curve.
 
+import ./bin { Bin, Span }
 import ./curve { Curve, Outcome, Tally, WrongConditionCount }
 import ./grid { Address, locate }
 import ./settings { InvalidSettings, Settings }
@@ -69,6 +70,14 @@ pub fn Learner.add(edit self, time: Moment, conditions: [F64], output: F64) -> O
     }
   }
 
+  // That bin gains one reading, and its observed ranges only ever end at real conditions.
+  claim if succeeds and result == :binned {
+    locate(axes, conditions) is some(address)
+      and @curve.readings_in(address) == before.readings_in(address) + 1
+      and @curve.bins.get(address) is some(bin)
+      and every i, span in bin.seen { is_widened(span, before.bins.get(address), i, conditions) }
+  }
+
   @curve.check_condition_count(conditions)
 
   // After a faulty reading, there's no telling what the machine was doing.
@@ -106,4 +115,13 @@ pub fn Learner.freeze(self) -> Curve {
 
 spec fn one_if(condition: Bool) -> Int {
   if condition { 1 } else { 0 }
+}
+
+// Whether a span is what the earlier bin had seen of one condition, widened just enough for a
+// reading.
+spec fn is_widened(span: Span, earlier: Bin?, condition: Int, reading: [F64]) -> Bool {
+  x = reading.get(condition) else return false
+  bin = earlier else return identical(span, Span { low: x, high: x })
+  was = bin.seen.get(condition) else return false
+  identical(span, Span { low: min(was.low, x), high: max(was.high, x) })
 }

@@ -47,5 +47,7 @@ pub type DifferentSettings = comparison.DifferentSettings
 // Measures the later curve against the baseline, under the same mix of conditions.
 pub fn compare(baseline: Curve, later: Curve, mix: Mix = :later) -> Comparison
     fails DifferentSettings {
+  claim same as comparison.compare
+
   comparison.compare(baseline, later, mix)
 }
