@@ -102,3 +102,17 @@ test "two standard errors hold the true shortfall about 19 times in 20" {
 
   expect 558 <= hits <= 585
 }
+
+test "a curve has no shortfall against itself, whatever its readings" (
+  readings: List<(u8, u8, F64)>,
+) {
+  points: List<List<F64>> =
+    readings.map(((a, b, output)) => [F64(a % 12) * 0.9, F64(b % 3) * 0.1, output])
+  curve = learn(settings_for(["flow", "head"]), points)
+  comparison = compare(curve, curve)
+  expect curve.tally.total() == readings.size
+  expect comparison.left_out.all(bin => bin.reason == :thin_both)
+  if comparison.shortfall is some(shortfall) {
+    expect shortfall.amount == 0.0 and shortfall.standard_error.is_finite()
+  }
+}

@@ -68,3 +68,19 @@ test "a curve that's cut short is refused" {
     expect Curve.from_json(saved.bytes[..size]) fails InvalidCurve { .. }
   }
 }
+
+test "a curve that's accepted despite a changed byte is safe to use" {
+  saved = saved_curve()
+  replacement: u8 = each('0', '9', '-', ',', ' ', 'e')
+  for at in 0..saved.size {
+    var changed = copy saved.bytes
+    changed[at] = replacement
+    var learner = Learner.resume(Curve.from_json(changed) catch InvalidCurve(_) { continue })
+    total = learner.curve.tally.total()
+    for second in 0..9 { _ = learner.add(Moment.from_seconds(second), [42.0], 1.0) }
+    curve = learner.freeze()
+    _ = curve.expected([42.0])
+    _ = curve.needs()
+    expect compare(curve, curve).later.tally.total() == total + 9
+  }
+}
