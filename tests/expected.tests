@@ -113,3 +113,21 @@ test "logging each value 50 times gives no more certainty" {
   often = estimate_at(learn(settings_for(["flow"]), repeated), [42.0])
   expect once.standard_error <= often.standard_error <= 1.5 * once.standard_error
 }
+
+// Two stray readings lie further out than either query, so only the trend can refuse one.
+test "a combination is refused from four standard deviations off the trend" {
+  var points = List<List<F64>>()
+  for along in [-4.0, 4.0] {
+    for across in [-0.01, 0.01] { points += List.filled(100, off_diagonal(along, across)) }
+  }
+
+  points += [off_diagonal(0.0, -0.1), off_diagonal(0.0, 0.1)]
+  curve = learn(settings_for(["flow", "head"]), points)
+  deviation = each(-1.0, 1.0) * ((400.0 * 0.01 * 0.01 + 2.0 * 0.1 * 0.1) / 402.0).sqrt()
+  expect curve.expected(off_diagonal(0.0, 3.99 * deviation)[..2]) is :known(_)
+  expect curve.expected(off_diagonal(0.0, 4.01 * deviation)[..2]) is :not_observed
+}
+
+fn off_diagonal(along: F64, across: F64) -> List<F64> {
+  [45.0 + along + across, 45.0 + along - across, 1.0]
+}
