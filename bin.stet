@@ -42,6 +42,11 @@ pub fn Bin.count(self) -> Int { @moments.count }
 
 pub fn Bin.mean_conditions(self) -> List<F64> { copy @moments.means[..@seen.size] }
 
+// Whether these are the average conditions of the bin's readings.
+pub spec fn Bin.has_mean(self, conditions: [F64]) -> Bool {
+  @seen.size <= @moments.means.size and identical(conditions, @moments.means[..@seen.size])
+}
+
 // Whether each condition lies between values that this bin has seen.
 pub spec fn Bin.spans(self, conditions: [F64]) -> Bool {
   conditions.size == @seen.size

@@ -70,6 +70,17 @@ pub fn compare(baseline: Curve, later: Curve, mix: Mix) -> Comparison fails Diff
     every entry in result.compared { is_supported(entry, baseline) and is_supported(entry, later) }
   }
 
+  // Each bin is compared under the chosen mix, or is left out for a reason that fits its counts.
+  claim if succeeds {
+    every entry in result.compared { is_measured(entry, baseline, later, mix) }
+  }
+
+  claim if succeeds {
+    every entry in result.left_out {
+      is_justified(entry.reason, entry.region.address, baseline, later)
+    }
+  }
+
   claim if succeeds { (result.shortfall is none) == result.compared.is_empty() }
   claim if succeeds {
     accounts_for(result, result.baseline, baseline) and accounts_for(result, result.later, later)
@@ -82,6 +93,11 @@ pub fn compare(baseline: Curve, later: Curve, mix: Mix) -> Comparison fails Diff
   for done, address in addresses {
     invariant every entry in compared {
       is_supported(entry, baseline) and is_supported(entry, later)
+    }
+
+    invariant every entry in compared { is_measured(entry, baseline, later, mix) }
+    invariant every entry in left_out {
+      is_justified(entry.reason, entry.region.address, baseline, later)
     }
 
     invariant readings_compared(compared, baseline) + readings_left_out(left_out, baseline)
@@ -121,6 +137,17 @@ type Verdict = compared(ComparedBin) | left_out(Exclusion)
 fn compare_bin(baseline: Curve, later: Curve, address: Address, mix: Mix) -> Verdict {
   claim if result is :compared(entry) {
     entry.region.address == address and is_supported(entry, baseline) and is_supported(entry, later)
+  }
+
+  claim if result is :compared(entry) { is_measured(entry, baseline, later, mix) }
+  claim if result is :left_out(reason) { is_justified(reason, address, baseline, later) }
+
+  // Each output is its own curve's estimate, under the conditions that are reported.
+  claim if result is :compared(entry) {
+    baseline.bins.get(address)?.estimate(entry.conditions) is some(expected)
+      and later.bins.get(address)?.estimate(entry.conditions) is some(actual)
+      and identical(entry.shortfall.expected, expected.output)
+      and identical(entry.shortfall.actual, actual.output)
   }
 
   before = baseline.usable_bin(address) else return :left_out(
@@ -177,6 +204,34 @@ spec fn is_supported(entry: ComparedBin, curve: Curve) -> Bool {
   curve.bins.get(entry.region.address) is some(bin)
     and bin.count() >= curve.settings.min_readings
     and bin.spans(entry.conditions)
+}
+
+// The weight and the conditions are the chosen curve's, and a positive amount means worse.
+spec fn is_measured(entry: ComparedBin, baseline: Curve, later: Curve, mix: Mix) -> Bool {
+  chosen = match mix {
+    :baseline => baseline
+    :later => later
+  }
+
+  shortfall = entry.shortfall
+  chosen.bins.get(entry.region.address) is some(bin)
+    and entry.weight == bin.count()
+    and bin.has_mean(entry.conditions)
+    and identical(shortfall.amount, match baseline.settings.output.better {
+      :higher => shortfall.expected - shortfall.actual
+      :lower => shortfall.actual - shortfall.expected
+    })
+}
+
+spec fn is_justified(reason: Exclusion, address: Address, baseline: Curve, later: Curve) -> Bool {
+  is_baseline_thin = baseline.readings_in(address) < baseline.settings.min_readings
+  is_later_thin = later.readings_in(address) < later.settings.min_readings
+  match reason {
+    :thin_baseline => is_baseline_thin and not is_later_thin
+    :thin_later => is_later_thin and not is_baseline_thin
+    :thin_both => is_baseline_thin and is_later_thin
+    :different_conditions => not is_baseline_thin and not is_later_thin
+  }
 }
 
 // The counts are those of the two lists, and between them they have each binned reading.

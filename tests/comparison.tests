@@ -30,6 +30,31 @@ test "a windier month doesn't hide wear" {
   expect shortfall_of(compare_points(before, after, :baseline)).amount == 32.5
 }
 
+// The loss grows with the wind, so it matters where in the bin the curves are read.
+test "both curves are read at the chosen mix's average conditions" {
+  before = sweep(40.0, 48.0, 5, wind => 10.0 * wind)
+  after = sweep(43.0, 49.0, 7, wind => 9.0 * wind)
+  (mix, wind, weight) = each((Mix.baseline, 44.0, 5), (Mix.later, 46.0, 7))
+  comparison = compare_points(before, after, mix)
+  expect comparison.compared.map(bin => (bin.conditions[0], bin.weight)) == [(wind, weight)]
+  expect shortfall_of(comparison).expected.is_near(10.0 * wind, 1e-9)
+  expect shortfall_of(comparison).actual.is_near(9.0 * wind, 1e-9)
+  expect shortfall_of(comparison).amount.is_near(wind, 1e-9)
+}
+
+test "a bin is left out only if the other curve hasn't observed the chosen mix's average" {
+  wide = sweep(40.0, 49.0, 10, _ => 1.0)
+  narrow = sweep(41.0, 42.0, 10, _ => 1.0)
+  expect compare_points(wide, narrow, :later).left_out.is_empty()
+  expect compare_points(narrow, wide, :baseline).left_out.is_empty()
+  for comparison in [
+    compare_points(wide, narrow, :baseline),
+    compare_points(narrow, wide, :later),
+  ] {
+    expect comparison.left_out.map(bin => bin.reason) == [:different_conditions]
+  }
+}
+
 test "a pump that draws more has a positive shortfall" {
   comparison = compare_points(level(15.0, 10.0, 4), level(15.0, 11.0, 4), better: :lower)
   expect shortfall_of(comparison).amount == 1.0 and shortfall_of(comparison).fraction() == 0.1
