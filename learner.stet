@@ -4,14 +4,21 @@ import ./bin { Bin, Span }
 import ./curve { Curve, Outcome, Tally, WrongConditionCount }
 import ./grid { Address, locate }
 import ./settings { InvalidSettings, Settings }
-import ./steadiness { Detector }
+import ./steadiness { Detector, Observation, has_settled, run_after }
 
 // `curve` is what has been learned so far.
 pub type Learner { pub readonly curve: Curve, detector: Detector }
+  claim @detector.settle_time == @curve.settings.settle_time
+  claim @detector.max_gap == @curve.settings.max_gap
+  claim identical(@detector.tolerances(), tolerances_in(@curve.settings))
 
 pub fn Learner.new(settings: Settings) -> Learner fails InvalidSettings {
   claim if succeeds {
     result.curve.tally == Tally {} and result.curve.bins.is_empty()
+  }
+
+  claim if succeeds {
+    identical(result.curve.settings, settings) and result.run().size == 0
   }
 
   if settings.problem() is some(problem) { fail problem }
@@ -21,7 +28,7 @@ pub fn Learner.new(settings: Settings) -> Learner fails InvalidSettings {
 // Goes on learning from a curve, such as one that was saved before a restart. It waits for the
 // machine to settle first, as a new learner does.
 pub fn Learner.resume(take curve: Curve) -> Learner {
-  claim identical(result.curve, old curve)
+  claim identical(result.curve, old curve) and result.run().size == 0
 
   detector = detector_for(curve.settings)
   Learner { curve, detector }
@@ -58,6 +65,29 @@ pub fn Learner.add(edit self, time: Moment, conditions: [F64], output: F64) -> O
         and every i, axis in axes {
           axis.edges[0] <= conditions[i] <= axis.edges[axis.edges.size - 1]
         })
+  }
+
+  // A reading in range is binned exactly when the machine has settled, by the user's own settings.
+  // A faulty one ends the run.
+  spec is_faulty = not (before.settings.output.low <= output <= before.settings.output.high)
+    or any x in conditions { not x.is_finite() }
+  spec observation = Observation { time, values: conditions + [output] }
+
+  claim if succeeds and is_faulty { @run().size == 0 }
+  claim if succeeds and not is_faulty {
+    identical(@run(), run_after((old self).run(), observation, before.settings.max_gap))
+  }
+
+  claim if succeeds and result != :out_of_range {
+    (result == :binned)
+      == has_settled(@run(), tolerances_in(before.settings), before.settings.settle_time)
+  }
+
+  // So if there's any settle time, nothing is binned straight after a start, a fault or a silence.
+  claim if succeeds and result == :binned and before.settings.settle_time > 0s {
+    (old self).run().last() is some(previous)
+      and previous.time <= time
+      and time - previous.time <= before.settings.max_gap
   }
 
   // Only a binned reading shapes the curve, and only in the bin where it belongs.
@@ -111,6 +141,13 @@ pub fn Learner.freeze(self) -> Curve {
   claim identical(result, @curve)
 
   @curve
+}
+
+// The readings since the last start, fault or gap.
+spec fn Learner.run(self) -> [Observation] { @detector.history }
+
+spec fn tolerances_in(settings: Settings) -> [F64] {
+  settings.axes.map(axis => axis.tolerance) + [settings.output.tolerance else F64.infinity()]
 }
 
 spec fn one_if(condition: Bool) -> Int {
