@@ -1,0 +1,145 @@
+// Keeps a bounded number of a bin's conditions, which mark out the combinations that it has seen.
+//
+// Only real readings are kept, so the outline may fall short of the true one, but never passes it.
+
+import json { Json }
+import math
+import random
+import ./blend { find_blend }
+
+// An outline is thinned to its corners when it outgrows its room. Both limits are for each axis.
+// The room is a few times the corners, so that the work of thinning is spread over many readings.
+const corners_per_axis = 16
+const room_per_axis = 48
+
+// A smaller share of an axis's range could be rounding error.
+const negligible_share = 1e-9
+
+// The points are laid end to end, so that adding one seldom allocates.
+pub type Outline { pub readonly points: List<F64> = [] }
+
+pub Outline is Json
+
+pub fn Outline.empty() -> Outline { Outline {} }
+
+pub fn Outline.add(edit self, conditions: [F64]) {
+  require conditions.size >= 2
+
+  size = conditions.size
+  @points.extend(conditions)
+  if @points.size > room_per_axis * size * size {
+    @points = pick(@points, size, find_corners(@points, size))
+  }
+}
+
+// Whether the conditions are a weighted average of the kept readings, and of the mean of them all.
+pub fn Outline.surrounds(self, mean: [F64], conditions: [F64]) -> Bool {
+  find_blend(mean + @points, conditions) is not none
+}
+
+fn pick(points: [F64], size: Int, positions: [Int]) -> List<F64> {
+  var picked = List<F64>()
+  for at in positions { picked.extend(points[at * size..(at + 1) * size]) }
+  picked
+}
+
+// Returns the positions of the points to keep.
+fn find_corners(points: [F64], size: Size) -> List<Int> {
+  columns = List.filled_by(size, axis => scaled_column(points, size, axis))
+  if size == 2 { trace_polygon(columns[0], columns[1]) } else { sample_extremes(columns) }
+}
+
+// Returns each point's value on one axis, scaled to run from 0 to 1, so that units don't matter.
+fn scaled_column(points: [F64], size: Int, axis: Int) -> List<F64> {
+  var column = List.filled_by(points.size / size, at => points[at * size + axis])
+  (lowest, highest) = find_ends(column)
+  low = column[lowest]
+  range = column[highest] - low
+  for edit x in column {
+    x = if range > 0.0 { (x - low) / range } else { 0.0 }
+  }
+
+  column
+}
+
+// Returns the positions of the lowest value and the highest.
+fn find_ends(values: [F64]) -> (Int, Int) {
+  var lowest = 0, highest = 0, low = values[0], high = values[0]
+  for at, value in values {
+    if value < low { (lowest, low) = (at, value) }
+    if value > high { (highest, high) = (at, value) }
+  }
+
+  (lowest, highest)
+}
+
+// Finds every corner of a plane outline, if there aren't too many, by pushing each side out to the
+// point that's furthest beyond it. The sides take turns, so any detail that's lost is spread
+// around.
+fn trace_polygon(xs: [F64], ys: [F64]) -> List<Int> {
+  (left, right) = find_ends(xs)
+  (bottom, top) = find_ends(ys)
+  var corners = Set.of([left, bottom, right, top]).keys()
+  var sides = Deque.of([(left, bottom), (bottom, right), (right, top), (top, left)])
+  while corners.size < 2 * corners_per_axis and sides.pop_front() is some((from, to)) {
+    (across, up) = (xs[to] - xs[from], ys[to] - ys[from])
+    var furthest = from, distance = negligible_share * (across.abs() + up.abs())
+    for at, x in xs {
+      beyond = (x - xs[from]) * up - (ys[at] - ys[from]) * across
+      if beyond > distance { (furthest, distance) = (at, beyond) }
+    }
+
+    if not corners.has(furthest) {
+      corners.push(furthest)
+      sides.push_back((from, furthest))
+      sides.push_back((furthest, to))
+    }
+  }
+
+  corners
+}
+
+// With more axes, a true outline has too many corners. So this takes the points at both ends of
+// each axis, and of some oblique directions. Their signs count in binary, to face every corner of a
+// box.
+fn sample_extremes(columns: [List<F64>]) -> List<Int> {
+  var ends = columns.map(column => find_ends(column)), rng = random.new(1)
+  components = decorrelate(columns)
+  for direction in 0..columns.size * (corners_per_axis / 2 - 1) {
+    var heights = List.filled(columns[0].size, 0.0), signs = direction
+    for component in components {
+      slope = if signs % 2 == 0 { rng.float() } else { -rng.float() }
+      signs /= 2
+      for at, edit height in heights { height += slope * component[at] }
+    }
+
+    ends.push(find_ends(heights))
+  }
+
+  var corners = List<Int>()
+  for (lowest, highest) in ends {
+    corners.push_unique(lowest)
+    corners.push_unique(highest)
+  }
+
+  corners
+}
+
+// Takes from each column what the earlier ones explain, and scales up the rest. Otherwise, for
+// conditions that move together, nearly every direction would find the same two ends of their band.
+fn decorrelate(columns: [List<F64>]) -> List<List<F64>> {
+  var components = List<List<F64>>()
+  for column in columns {
+    mean = math.sum(column) / F64(column.size)
+    var rest = column.map(x => x - mean)
+    for component in components {
+      overlap = math.dot(rest, component)
+      for at, edit x in rest { x -= overlap * component[at] }
+    }
+
+    length = math.dot(rest, rest).sqrt()
+    if length > negligible_share { components.push(rest.map(x => x / length)) }
+  }
+
+  components
+}
