@@ -4,12 +4,18 @@ import json { Json }
 import ./fit { Estimate, Fit }
 import ./grid { Address, Axis, locate }
 import ./moments { Moments }
+import ./outline { Outline }
 
 // A range of one condition, including both ends.
 pub data Span { low: F64, high: F64 }
 
-// `seen` has the lowest and highest value of each condition among the readings.
-pub type Bin { pub readonly seen: List<Span>, moments: Moments }
+// `seen` has the lowest and highest value of each condition among the readings. With several
+// conditions, `outline` says which combinations of those values they reached.
+pub type Bin {
+  pub readonly seen: List<Span>,
+  moments: Moments,
+  pub readonly outline: Outline = Outline.empty(),
+}
 
 pub Bin is Json
 
@@ -21,7 +27,9 @@ pub fn Bin.new(point: [F64]) -> Bin {
   claim every i, span in result.seen { identical(span, Span { low: point[i], high: point[i] }) }
 
   seen = point[..point.size - 1].map(x => Span { low: x, high: x })
-  Bin { seen, moments: Moments.new(point) }
+  var outline = Outline.empty()
+  if seen.size > 1 { outline.add(point[..seen.size]) }
+  Bin { seen, moments: Moments.new(point), outline }
 }
 
 pub fn Bin.add(edit self, point: [F64]) {
@@ -33,6 +41,7 @@ pub fn Bin.add(edit self, point: [F64]) {
   }
 
   @moments.add(point)
+  if @seen.size > 1 { @outline.add(point[..@seen.size]) }
   for i, edit span in @seen {
     span = Span { low: min(span.low, point[i]), high: max(span.high, point[i]) }
   }
@@ -53,19 +62,36 @@ pub spec fn Bin.spans(self, conditions: [F64]) -> Bool {
     and every i, span in @seen { span.low <= conditions[i] <= span.high }
 }
 
+fn Bin.is_within_spans(self, conditions: [F64]) -> Bool {
+  require conditions.size == @seen.size
+
+  claim result == @spans(conditions)
+
+  for i, span in @seen {
+    if not (span.low <= conditions[i] <= span.high) { return false }
+  }
+
+  true
+}
+
+// Whether a combination of conditions lies among the readings. For one condition, its span says
+// that.
+pub fn Bin.surrounds(self, conditions: [F64]) -> Bool {
+  @seen.size <= 1 or @outline.surrounds(@moments.means[..@seen.size], conditions)
+}
+
 // Returns the typical output, or none if that would mean going beyond the readings.
 pub fn Bin.estimate(self, conditions: [F64]) -> Estimate? {
   require conditions.size == @seen.size, @count() >= conditions.size + 2
 
-  claim if result is not none { @spans(conditions) }
+  claim if result is not none { @spans(conditions) and @surrounds(conditions) }
   claim if result is none {
-    not @spans(conditions) or Fit.new(@moments).is_off_trend(conditions)
+    not @spans(conditions)
+      or not @surrounds(conditions)
+      or Fit.new(@moments).is_off_trend(conditions)
   }
 
-  for i, span in @seen {
-    if not (span.low <= conditions[i] <= span.high) { return none }
-  }
-
+  if not (@is_within_spans(conditions) and @surrounds(conditions)) { return none }
   fit = Fit.new(@moments)
   if fit.is_off_trend(conditions) { none } else { fit.estimate(conditions) }
 }
@@ -77,4 +103,6 @@ pub fn Bin.is_sound(self, axes: [Axis], address: Address) -> Bool {
     and @seen.all(span => span.low <= span.high)
     and locate(axes, @seen.map(span => span.low)) == address
     and locate(axes, @seen.map(span => span.high)) == address
+    and @outline.points.size % axes.size == 0
+    and @outline.points.chunks(axes.size).all(point => @is_within_spans(point))
 }

@@ -62,6 +62,23 @@ test "a damaged curve is refused" {
   expect Curve.from_json(saved_curve().replace(good, bad)) fails InvalidCurve { .. }
 }
 
+test "a damaged outline is refused" {
+  saved = learn(settings_for(["flow", "head"]), [[41.0, 1.0, 9.0], [43.0, 2.0, 9.0]]).to_json()
+  expect saved.contains("[41,1,43,2]") and Curve.from_json(saved).to_json() == saved
+  bad = each("[41,1,43]", "[41,1,44,2]", "[41,0.5,43,2]", `[41,1,43,"NaN"]`)
+  expect Curve.from_json(saved.replace("[41,1,43,2]", bad)) fails InvalidCurve { .. }
+}
+
+test "saving and resuming loses nothing of an outline that has been thinned" {
+  var rng = random.new(1)
+  settings = settings_for(List.filled(each(2, 3), "x"[..]), min_readings: 5)
+  size = settings.axes.size
+  points = List.filled_by(600, _ => List.filled_by(size + 1, _ => rng.float()))
+  var learner = Learner.resume(Curve.from_json(learn(settings, points[..300]).to_json()))
+  for point in points[300..] { _ = learner.add(Moment.epoch(), point[..size], point[size]) }
+  expect learner.freeze().to_json() == learn(settings, points).to_json()
+}
+
 test "a curve that's cut short is refused" {
   saved = saved_curve()
   for size in 0..saved.size {
