@@ -96,6 +96,21 @@ pub fn Bin.estimate(self, conditions: [F64]) -> Estimate? {
   if fit.is_off_trend(conditions) { none } else { fit.estimate(conditions) }
 }
 
+// A bin that was saved before bins had outlines has no readings to draw one from. But its moments
+// give some weighted averages of those readings, which are sure to lie among them.
+pub fn Bin.supply_outline(edit self) {
+  claim @count() == (old self).count()
+
+  if @seen.size < 2 or not @outline.points.is_empty() { return }
+  for axis, span in @seen {
+    for end in [span.low, span.high] {
+      if @moments.mean_away_from(axis, end) is some(mean) {
+        @outline.add(List.filled_by(@seen.size, i => mean[i].clamp(@seen[i].low, @seen[i].high)))
+      }
+    }
+  }
+}
+
 // Whether a saved bin is complete, and has only seen conditions that belong at its address.
 pub fn Bin.is_sound(self, axes: [Axis], address: Address) -> Bool {
   @seen.size == axes.size

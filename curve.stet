@@ -136,12 +136,13 @@ InvalidCurve is Shown {
 pub fn Curve.to_json(self) -> Text { json.encode(self) }
 
 pub fn Curve.from_json(source: [u8]) -> Curve fails InvalidCurve {
-  curve = json.decode_saved<Curve>(source) catch e { fail InvalidCurve { reason: "{e}" } }
+  var curve = json.decode_saved<Curve>(source) catch e { fail InvalidCurve { reason: "{e}" } }
   for address, bin in curve.bins {
     if not bin.is_sound(curve.settings.axes, address) {
       fail InvalidCurve { reason: "the bin at {address} is damaged" }
     }
   }
 
+  for _, edit bin in curve.bins { bin.supply_outline() }
   curve
 }

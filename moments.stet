@@ -30,6 +30,15 @@ pub fn Moments.add(edit self, point: [F64]) {
   for i, edit value in @latest { value = point[i] }
 }
 
+// Returns the mean of the points if each is weighted by how far one of its variables is from `end`,
+// which they all have to be on one side of. It's none if rounding could spoil that.
+pub fn Moments.mean_away_from(self, variable: Int, end: F64) -> List<F64>? {
+  distance = @means[variable] - end
+  if distance.abs() <= 1e-6 * end.abs() { return none }
+  total = distance * F64(@count)
+  List.filled_by(@means.size, i => @means[i] + @deviations.at(variable, i) / total)
+}
+
 // Whether saved moments are complete for points of this size, and hold only finite numbers.
 pub fn Moments.is_sound(self, size: Int) -> Bool {
   is_finite_row(@means, size)

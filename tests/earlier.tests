@@ -1,7 +1,7 @@
 // These curves were saved before bins had outlines. In each, the conditions took turns to step
 // through 0, 3, 6 and 9 while any other stayed at 0, and the output was their sum.
 
-import responsecurve { Curve, Tally, compare }
+import responsecurve { Curve, Learner, Tally, compare }
 import ./helpers { estimate_at }
 
 const one_axis: [u8] = embed "earlier/one_axis.json"
@@ -16,4 +16,21 @@ test "an earlier curve with two conditions is read, and isn't extended" {
   curve = Curve.from_json(two_axes)
   expect curve.tally == Tally { binned: 8 } and compare(curve, curve).left_out.is_empty()
   expect curve.expected(each([8.0, 8.0], [4.51, 4.51])) is :not_observed
+}
+
+// Weighted by the first condition, the readings average to (7, 0), and by the second to (0, 7).
+// Weighted by how far each is below 9, they average to (2/3, 3) and (3, 2/3).
+test "it still answers among the averages that its moments give" {
+  curve = Curve.from_json(two_axes)
+  conditions = each([7.0, 0.0], [0.0, 7.0], [3.5, 3.5], [2.0 / 3.0, 3.0], [3.0, 2.0 / 3.0])
+  expect estimate_at(curve, conditions).output.is_near(conditions[0] + conditions[1], 1e-9)
+  expect curve.expected(each([7.01, 0.0], [3.51, 3.51], [1.8, 1.8])) is :not_observed
+}
+
+test "new readings widen its outline, which is saved" {
+  var learner = Learner.resume(Curve.from_json(two_axes))
+  _ = learner.add(Moment.epoch(), [9.0, 9.0], 18.0)
+  curve = Curve.from_json(learner.curve.to_json())
+  expect curve.expected(each([8.0, 8.0], [7.0, 0.0])) is :known(_)
+  expect curve.to_json() == learner.curve.to_json()
 }
