@@ -118,7 +118,9 @@ pub fn Learner.add(edit self, time: Moment, conditions: [F64], output: F64) -> O
   }
 
   // Conditions that are off the grid are watched too, so that hovering at its edge can be steady.
-  var point = copy conditions
+  var point = List<F64>()
+  point.reserve(conditions.size + 1)
+  point.extend(conditions)
   point.push(output)
   is_steady = @detector.observe(time, point)
 
