@@ -1,6 +1,7 @@
 // What's kept of the steady readings in one bin. Its size doesn't grow with their number.
 
 import json { Json }
+import ./blend { is_blend }
 import ./fit { Estimate, Fit }
 import ./grid { Address, Axis, locate }
 import ./moments { Moments }
@@ -25,6 +26,8 @@ pub fn Bin.new(point: [F64]) -> Bin {
 
   claim result.count() == 1 and result.seen.size == point.size - 1
   claim every i, span in result.seen { identical(span, Span { low: point[i], high: point[i] }) }
+  claim result.seen.size <= 1
+    or result.outline.is_drawn_from(Outline.empty(), point[..point.size - 1])
 
   seen = point[..point.size - 1].map(x => Span { low: x, high: x })
   var outline = Outline.empty()
@@ -39,6 +42,8 @@ pub fn Bin.add(edit self, point: [F64]) {
   claim every i, span in old @seen {
     identical(@seen[i], Span { low: min(span.low, point[i]), high: max(span.high, point[i]) })
   }
+
+  claim @seen.size <= 1 or @outline.is_drawn_from(old @outline, point[..@seen.size])
 
   @moments.add(point)
   if @seen.size > 1 { @outline.add(point[..@seen.size]) }
@@ -77,6 +82,12 @@ fn Bin.is_within_spans(self, conditions: [F64]) -> Bool {
 // Whether a combination of conditions lies among the readings. For one condition, its span says
 // that.
 pub fn Bin.surrounds(self, conditions: [F64]) -> Bool {
+  claim if result and @seen.size > 1 {
+    any weights: List<F64> {
+      is_blend(@moments.means[..@seen.size] + @outline.points, weights, conditions)
+    }
+  }
+
   @seen.size <= 1 or @outline.surrounds(@moments.means[..@seen.size], conditions)
 }
 

@@ -70,6 +70,13 @@ pub fn compare(baseline: Curve, later: Curve, mix: Mix) -> Comparison fails Diff
     every entry in result.compared { is_supported(entry, baseline) and is_supported(entry, later) }
   }
 
+  claim if succeeds {
+    every entry in result.compared {
+      baseline.bins.get(entry.region.address)?.surrounds(entry.conditions) == true
+        and later.bins.get(entry.region.address)?.surrounds(entry.conditions) == true
+    }
+  }
+
   // Each bin is compared under the chosen mix, or is left out for a reason that fits its counts.
   claim if succeeds {
     every entry in result.compared { is_measured(entry, baseline, later, mix) }
@@ -93,6 +100,11 @@ pub fn compare(baseline: Curve, later: Curve, mix: Mix) -> Comparison fails Diff
   for done, address in addresses {
     invariant every entry in compared {
       is_supported(entry, baseline) and is_supported(entry, later)
+    }
+
+    invariant every entry in compared {
+      baseline.bins.get(entry.region.address)?.surrounds(entry.conditions) == true
+        and later.bins.get(entry.region.address)?.surrounds(entry.conditions) == true
     }
 
     invariant every entry in compared { is_measured(entry, baseline, later, mix) }

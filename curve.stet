@@ -60,6 +60,7 @@ pub fn Curve.expected(self, conditions: [F64]) -> Expectation fails WrongConditi
       and @bins.get(address) is some(bin)
       and bin.count() >= @settings.min_readings
       and bin.spans(conditions)
+      and bin.surrounds(conditions)
   }
 
   claim if succeeds and locate(@settings.axes, conditions) is some(address) {

@@ -3,6 +3,7 @@
 import ./bin { Bin, Span }
 import ./curve { Curve, Outcome, Tally, WrongConditionCount }
 import ./grid { Address, locate }
+import ./outline { Outline }
 import ./settings { InvalidSettings, Settings }
 import ./steadiness { Detector, Observation, has_settled, run_after }
 
@@ -106,6 +107,16 @@ pub fn Learner.add(edit self, time: Moment, conditions: [F64], output: F64) -> O
       and @curve.readings_in(address) == before.readings_in(address) + 1
       and @curve.bins.get(address) is some(bin)
       and every i, span in bin.seen { is_widened(span, before.bins.get(address), i, conditions) }
+  }
+
+  // Nor does its outline gain anything but this reading.
+  claim if succeeds and result == :binned and axes.size > 1 {
+    locate(axes, conditions) is some(address)
+      and @curve.bins.get(address) is some(bin)
+      and bin.outline.is_drawn_from(
+        before.bins.get(address)?.outline else Outline.empty(),
+        conditions,
+      )
   }
 
   @curve.check_condition_count(conditions)

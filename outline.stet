@@ -5,7 +5,7 @@
 import json { Json }
 import math
 import random
-import ./blend { find_blend }
+import ./blend { find_blend, is_blend }
 
 // An outline is thinned to its corners when it outgrows its room. Both limits are for each axis.
 // The room is a few times the corners, so that the work of thinning is spread over many readings.
@@ -22,8 +22,28 @@ pub Outline is Json
 
 pub fn Outline.empty() -> Outline { Outline {} }
 
+// Whether each of the outline's points is this reading, or one that the earlier outline had.
+pub spec fn Outline.is_drawn_from(self, earlier: Outline, reading: [F64]) -> Bool {
+  takes_points_from(@points, earlier.points + reading, reading.size)
+}
+
+spec fn takes_points_from(kept: [F64], all: [F64], size: Int) -> Bool {
+  size >= 1 and kept.size % size == 0 and all.size % size == 0 and every at in 0..kept.size / size {
+    any from in 0..all.size / size {
+      identical(point_at(kept, size, at), point_at(all, size, from))
+    }
+  }
+}
+
+spec fn point_at(points: [F64], size: Int, at: Int) -> [F64] {
+  start = at * size
+  if 0 <= start <= start + size <= points.size { points[start..start + size] } else { [] }
+}
+
 pub fn Outline.add(edit self, conditions: [F64]) {
-  require conditions.size >= 2
+  require conditions.size >= 2, @points.size % conditions.size == 0
+
+  claim @is_drawn_from(old self, conditions)
 
   size = conditions.size
   @points.extend(conditions)
@@ -34,12 +54,36 @@ pub fn Outline.add(edit self, conditions: [F64]) {
 
 // Whether the conditions are a weighted average of the kept readings, and of the mean of them all.
 pub fn Outline.surrounds(self, mean: [F64], conditions: [F64]) -> Bool {
+  claim if result {
+    any weights: List<F64> { is_blend(mean + @points, weights, conditions) }
+  }
+
   find_blend(mean + @points, conditions) is not none
 }
 
 fn pick(points: [F64], size: Int, positions: [Int]) -> List<F64> {
+  require size >= 1, points.size % size == 0
+
+  claim takes_points_from(result, points, size)
+
   var picked = List<F64>()
-  for at in positions { picked.extend(points[at * size..(at + 1) * size]) }
+  for done, at in positions {
+    invariant picked.size == done * size
+    invariant every k in 0..done {
+      0 <= positions[k] < points.size / size
+        and identical(point_at(picked, size, k), point_at(points, size, positions[k]))
+    }
+
+    spec before = picked
+    picked.extend(points[at * size..(at + 1) * size])
+    prove every k in 0..done {
+      identical(point_at(picked, size, k), point_at(before, size, k))
+    } by {
+      prove 0 <= k * size and k * size + size <= done * size
+    }
+  }
+
+  prove picked.size / size == positions.size
   picked
 }
 
