@@ -113,6 +113,9 @@ pub fn Bin.supply_outline(edit self) {
   claim @count() == (old self).count()
 
   if @seen.size < 2 or not @outline.points.is_empty() { return }
+
+  // If a condition varied only in its last digits, rounding could put an average outside.
+  if @seen.any(span => 0.0 < span.high - span.low <= 1e-6 * span.low.abs()) { return }
   for axis, span in @seen {
     for end in [span.low, span.high] {
       if @moments.mean_away_from(axis, end) is some(mean) {
