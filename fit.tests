@@ -46,6 +46,40 @@ test "a plane is recovered from conditions that are correlated" {
   expect estimate.output.is_near(4.5, 1e-9) and estimate.scatter < 1e-6
 }
 
+// The errors are ±1, at right angles to both conditions, and they mostly alternate.
+test "a plane's uncertainty allows for both its slopes" {
+  moments = moments_of([[-1.0, -2.0, 1.0], [1.0, -2.0, -1.0], [1.0, 2.0, 1.0], [-1.0, 2.0, -1.0]])
+  estimate = Fit.new(moments).estimate([0.5, 2.0])
+  expect estimate.scatter.is_near(2.0, 1e-12)
+  expect estimate.standard_error.is_near(2.0 * (0.25 + 0.25 / 4.0 + 4.0 / 16.0).sqrt(), 1e-12)
+}
+
+test "readings that only drift count as one reading, and no less" {
+  estimate = Fit.new(moments_of(List.filled_by(100, i => [5.0, F64(i)]))).estimate([5.0])
+  expect estimate.standard_error.is_near(estimate.scatter, 1e-12)
+}
+
+test "a condition that copies another has no slope of its own, and may not stray from it" {
+  var rng = random.new(u64(each(0..10)))
+  moments = moments_of(List.filled_by(30, _ => {
+    x = rng.float()
+    [x, 0.3 * x, rng.normal()]
+  }))
+
+  fit = Fit.new(moments)
+  expect fit.components.size == 1
+  expect not fit.is_off_trend([0.5, 0.15]) and fit.is_off_trend([0.5, 0.151])
+}
+
+// The conditions have variances of 2 and 2, and a covariance of 1. So (x, -x) has a squared
+// distance of 2x² jointly and x² separately, which is 4 standard deviations more when x is 4.
+test "only the distance that's due to the trend counts as off it" {
+  corners = [[2.0, 1.0], [1.0, 2.0], [-1.0, 1.0], [-2.0, -1.0], [-1.0, -2.0], [1.0, -1.0]]
+  moments = moments_of(corners.map(corner => [corner[0], corner[1], 0.0]))
+  fit = Fit.new(moments)
+  expect not fit.is_off_trend([3.99, -3.99]) and fit.is_off_trend([4.01, -4.01])
+}
+
 test "a condition that never varies leaves the plain mean" {
   moments = moments_of([[0.1, 1.0], [0.1, 3.0], [0.1, 2.0]])
   estimate = Fit.new(moments).estimate([0.1])

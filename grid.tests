@@ -26,7 +26,7 @@ test "an axis that makes no sense is refused" {
     ..,
   }
 
-  expect Axis.new("x", [0.0, each(1e101, F64.nan())], 0.0) fails InvalidAxis {
+  expect Axis.new("x", [0.0, each(1e101, -1e101, F64.nan())], 0.0) fails InvalidAxis {
     problem: :edge_too_large,
     ..,
   }

@@ -96,6 +96,17 @@ test "settings that make no sense are refused" {
     }) fails :output_range
   }
 
-  output = Output { ..good.output, tolerance: F64.nan() }
+  too_low = Output { ..good.output, low: -1e101 }
+  expect Learner.new(Settings { ..good, output: too_low }) fails :output_range
+
+  output = Output { ..good.output, tolerance: each(F64.nan(), -1.0) }
   expect Learner.new(Settings { ..good, output }) fails :output_tolerance
+}
+
+test "a bin needs 30 readings by default, and at least 2 more than there are axes" {
+  good = pump_settings()
+  expect good.min_readings == 30
+  axes = List.filled(each(1..=3), good.axes[0])
+  expect Learner.new(Settings { ..good, axes, min_readings: axes.size + 1 }) fails :min_readings
+  expect Learner.new(Settings { ..good, axes, min_readings: axes.size + 2 }) succeeds
 }

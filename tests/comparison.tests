@@ -1,5 +1,7 @@
 import random
-import responsecurve { Comparison, DifferentSettings, Direction, Mix, Settings, Shortfall, compare }
+import responsecurve {
+  Comparison, DifferentSettings, Direction, Learner, Mix, Settings, Shortfall, compare,
+}
 import ./helpers { learn, settings_for, sweep }
 
 fn compare_points(
@@ -58,6 +60,38 @@ test "a bin is left out only if the other curve hasn't observed the chosen mix's
 test "a pump that draws more has a positive shortfall" {
   comparison = compare_points(level(15.0, 10.0, 4), level(15.0, 11.0, 4), better: :lower)
   expect shortfall_of(comparison).amount == 1.0 and shortfall_of(comparison).fraction() == 0.1
+}
+
+test "a worse output is a positive fraction even of a negative one" {
+  expect shortfall_of(compare_points(level(1.0, -8.0, 4), level(1.0, -10.0, 4))).fraction() == 0.25
+}
+
+// Four readings that alternate around their mean by d have a standard error of d / √3.
+fn alternating(wind: F64, size: F64) -> List<List<F64>> {
+  List.filled_by(4, i => [wind, if i % 2 == 0 { size } else { -size }])
+}
+
+test "the standard error combines both curves' and each bin's" {
+  before = alternating(5.0, 3.0) + alternating(15.0, 5.0)
+  after = alternating(5.0, 4.0) + alternating(15.0, 12.0)
+  comparison = compare_points(before, after)
+  expect comparison.compared[0].shortfall.standard_error.is_near(5.0 / 3.0.sqrt(), 1e-12)
+  expect comparison.compared[1].shortfall.standard_error.is_near(13.0 / 3.0.sqrt(), 1e-12)
+  expect shortfall_of(comparison).standard_error.is_near(2.5.hypot(6.5) / 3.0.sqrt(), 1e-12)
+}
+
+test "bins are listed in the grid's order, whichever was visited first" {
+  points = level(55.0, 1.0, 4) + level(75.0, 1.0, 1) + level(15.0, 1.0, 4)
+  comparison = compare_points(points, level(35.0, 1.0, 1) + points)
+  expect comparison.compared.map(bin => bin.region.address[0]) == [1, 5]
+  expect comparison.left_out.map(bin => bin.region.address[0]) == [3, 7]
+}
+
+test "the share that's unused includes the unsteady readings" {
+  var learner = Learner.new(Settings { ..settings_for(["wind"]), settle_time: 2s })
+  for second in 0..8 { _ = learner.add(Moment.from_seconds(second), [5.0], 1.0) }
+  coverage = compare(learner.curve, learner.curve).later
+  expect coverage.share_left_out() == 0.0 and coverage.share_unused() == 0.25
 }
 
 test "there's no fraction of nothing" {

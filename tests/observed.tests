@@ -80,10 +80,13 @@ test "the same machine, run elsewhere among the baseline's conditions, is compar
 }
 
 test "a bin's own average is always observed, even where its outline has been trimmed" {
-  angle = each(0.1, 0.3, 0.5)
-  ring: List<List<F64>> =
-    List.filled_by(200, i => [5.0 + 4.0 * F64(i).cos(), 5.0 + 4.0 * F64(i).sin()])
-  usual: List<F64> = [5.0 + 4.0 * angle.cos(), 5.0 + 4.0 * angle.sin()]
-  curve = learn_at(List.filled(20_000, usual) + ring)
+  var rng = random.new(1)
+  sphere = List.filled_by(150, _ => {
+    direction = List.filled_by(3, _ => rng.normal())
+    direction.map(x => 5.0 + 4.0 * x / math.dot(direction, direction).sqrt())
+  })
+
+  // The machine nearly always runs at one point of the sphere, which may not be a kept one.
+  curve = learn_at(List.filled(10_000, sphere[each(0..4)]) + sphere + sphere)
   expect compare(curve, curve).left_out.is_empty()
 }

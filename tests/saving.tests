@@ -51,6 +51,7 @@ test "a damaged curve is refused" {
     (`[[[4],`, `[[[4,0],`),
     (`"high":43`, `"high":53`),
     (`"high":43`, `"high":40`),
+    (`"low":41`, `"low":39`),
     (`"means":[42,1.5]`, `"means":[42]`),
     (`"means":[42,1.5]`, `"means":[42,"NaN"]`),
     (`[[2],[1,0.5]]`, `[[2],[1]]`),
