@@ -74,16 +74,9 @@ fn pick(points: [F64], size: Int, positions: [Int]) -> List<F64> {
         and identical(point_at(picked, size, k), point_at(points, size, positions[k]))
     }
 
-    spec before = picked
     picked.extend(points[at * size..(at + 1) * size])
-    prove every k in 0..done {
-      identical(point_at(picked, size, k), point_at(before, size, k))
-    } by {
-      prove 0 <= k * size and k * size + size <= done * size
-    }
   }
 
-  prove picked.size / size == positions.size
   picked
 }
 

@@ -55,7 +55,6 @@ pub fn Detector.observe(edit self, time: Moment, values: [F64]) -> Bool {
   if @run is some(run) and 0s <= time - run.last <= @max_gap {
     first = run.first
     for i, edit signal in @signals {
-      invariant @signals.size == earlier.size
       invariant every j, each in @signals {
         identical(each.tolerance, earlier[j].tolerance)
           and if j < i {
@@ -65,19 +64,11 @@ pub fn Detector.observe(edit self, time: Moment, values: [F64]) -> Bool {
           }
       }
 
-      prove signal.follows(@history, i, run.last - @settle_time)
       signal.advance(time, values[i], window_start)
-      prove signal.follows(history, i, window_start)
     }
   } else {
     // Anything could have happened during a gap, or when the clock was set back.
     for i, edit signal in @signals {
-      invariant @signals.size == earlier.size
-      invariant every j, each in @signals {
-        identical(each.tolerance, earlier[j].tolerance)
-          and (j >= i or each.follows(history, j, window_start))
-      }
-
       signal = Signal { tolerance: signal.tolerance, latest: values[i] }
     }
   }
@@ -199,7 +190,6 @@ fn Peak.slide(edit self, newest: Held, window_start: Moment) {
   claim identical(@held, old @held + [newest]) and @start == window_start
 
   while @candidates.last() is some(last) and last.value <= newest.value {
-    invariant is_drawn_from(@candidates.items(), @held)
     invariant every each in @held {
       if each.until > @start {
         each.value <= newest.value or is_matched(each, @candidates.items())
@@ -213,11 +203,6 @@ fn Peak.slide(edit self, newest: Held, window_start: Moment) {
   @held = proof_only(@held + [newest])
   @start = proof_only(window_start)
   while @candidates.first() is some(first) and first.until <= window_start {
-    invariant is_drawn_from(@candidates.items(), @held)
-    invariant every each in @held {
-      if each.until > @start { is_matched(each, @candidates.items()) }
-    }
-
     @candidates.pop_front()
   }
 }

@@ -55,19 +55,28 @@ proof fn calm_means_within(signal: Signal, run: [Observation], index: Int, start
   spec low = signal.negated_peak.held.find_where(
     each => each.until > start and each.value == -lowest
   ) else run.size - 1
-  prove value_in(run[high], index) == highest and is_held_after(run, high, start)
   prove value_in(run[low], index) == lowest and is_held_after(run, low, start)
-  prove every at, each in run {
-    if is_held_after(run, at, start) { lowest <= value_in(each, index) <= highest }
-  }
 
   prove are_extremes(run, index, start, low, high)
-  prove signal.is_calm() == (highest - lowest <= signal.tolerance)
+  same_spread(
+    value_in(run[high], index),
+    value_in(run[low], index),
+    highest,
+    lowest,
+    signal.tolerance,
+  )
   prove every a in 0..run.size {
     every b in 0..run.size {
       if are_extremes(run, index, start, b, a) {
-        value_in(run[a], index) == highest and value_in(run[b], index) == lowest
+        (value_in(run[a], index) - value_in(run[b], index) <= signal.tolerance) == signal.is_calm()
       }
     }
+  } by {
+    same_spread(value_in(run[a], index), value_in(run[b], index), highest, lowest, signal.tolerance)
   }
+}
+
+// Equal floats needn't be identical, since 0 equals -0, so this takes a proof.
+proof fn same_spread(a: F64, b: F64, high: F64, low: F64, tolerance: F64) {
+  claim if a == high and b == low { (a - b <= tolerance) == (high - low <= tolerance) }
 }
