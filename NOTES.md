@@ -3,7 +3,9 @@
 ## Open questions about the spec
 - **Is a shortfall less output, or worse performance?** A worn turbine gives less, but a worn pump draws more. The user says which way is better, and a positive shortfall always means worse.
 - **Whose mix of conditions is "the same mix"?** The later curve's by default, which says what was really lost. The baseline's can be chosen, to follow a trend over several periods.
-- **How finely are conditions "observed"?** More finely than a bin. A bin from 40 to 50 that has only seen 41 to 43 says nothing about 49. With several conditions, each must lie within the range that the bin has seen, and the combination within about four standard deviations of the readings' trend. That's looser than their exact outline, which a bin of fixed size can't keep.
+- **How finely are conditions "observed"?** More finely than a bin. A bin from 40 to 50 that has only seen 41 to 43 says nothing about 49. With several conditions, the combination has to be a weighted average of the bin's readings, and within about four standard deviations of their trend.
+- **Is a gap between readings "beyond" them?** No, within one bin. Readings at 41 and 49 answer for 45. Likewise readings along (0 to 9.8, 0) and (0, 0 to 9.8) answer for (4, 4), but not for (5, 5) or (9, 9). Narrower bins leave smaller gaps.
+- **What about a curve with several conditions that was saved before bins had outlines?** Rule 3 comes before keeping its old answers. It's read, but only answers in the middle of each bin, where its statistics show that it's among the readings. So more of a comparison is left out, until the baseline is learned again from its log.
 
 ## What must always hold
 1. Every reading is counted exactly once: as binned, unsteady or out of range.
@@ -22,6 +24,8 @@
 - A value is taken to hold until the next reading, so a jump is a transient even if readings are further apart than the settle time.
 - Edges and outputs lie from -1e100 to 1e100, so that their squares can be added up. `min_readings` is at least 2 more than the number of axes, so that a bin's scatter can be measured.
 - Nothing is interpolated between bins, even across the sliver between the last reading of one and the first of the next.
+- A combination may lie outside the readings by a millionth of each condition's observed range, so that rounding doesn't refuse readings that lie along a line.
+- A bin's outline is thinned whenever it passes 48 readings for each axis, to at most 16 for each. So a learner can stop answering at a bin's rim where it answered before. A bin's own average conditions always count as observed.
 - Curves are compared only if all their settings are equal.
 - A mix weights each bin by its number of readings, and not by time. A bin is compared at its average conditions in that mix, and is left out if the other curve hasn't observed those.
 - If no bin can be compared, there's no shortfall, and the share left out is 1, even for a curve with no readings.

@@ -1,4 +1,4 @@
-// What's kept of the steady readings in one bin. Its size doesn't grow with their number.
+// What's kept of the steady readings in one bin. Its size has a limit, whatever their number.
 
 import json { Json }
 import ./blend { is_blend }
