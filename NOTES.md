@@ -20,7 +20,8 @@
 - A bin includes its lower edge. The last bin of an axis includes its upper edge too.
 - A reading that's both out of range and unsteady is counted as out of range.
 - A reading with a NaN, an infinity or an output outside its range is out of range, and starts the wait again. A finite condition that's off the grid doesn't, unless it moved by more than its tolerance.
-- A reading that's older than the one before starts the wait again. Readings with the same time are separate readings, so duplicates aren't detected.
+- A reading that's older than the one before starts the wait again. So does the first one after it that reaches the time that was stepped back from. Until then the clock is taken to have been reset, so a long enough stretch of late readings is judged by itself.
+- Readings with the same time are separate readings, so duplicates aren't detected.
 - A value is taken to hold until the next reading, so a jump is a transient even if readings are further apart than the settle time.
 - Edges and outputs lie from -1e100 to 1e100, so that their squares can be added up. `min_readings` is at least 2 more than the number of axes, so that a bin's scatter can be measured.
 - Nothing is interpolated between bins, even across the sliver between the last reading of one and the first of the next.

@@ -6,9 +6,10 @@ import ./grid { Address, locate }
 import ./outline { Outline }
 import ./settings { InvalidSettings, Settings }
 import ./steadiness { Detector, Observation, has_settled, run_after }
+import ./timeline { Timeline }
 
 // `curve` is what has been learned so far.
-pub type Learner { pub readonly curve: Curve, detector: Detector }
+pub type Learner { pub readonly curve: Curve, detector: Detector, timeline: Timeline }
   claim @detector.settle_time == @curve.settings.settle_time
   claim @detector.max_gap == @curve.settings.max_gap
   claim identical(@detector.tolerances(), tolerances_in(@curve.settings))
@@ -19,20 +20,24 @@ pub fn Learner.new(settings: Settings) -> Learner fails InvalidSettings {
   }
 
   claim if succeeds {
-    identical(result.curve.settings, settings) and result.run().size == 0
+    identical(result.curve.settings, settings) and result.is_fresh()
   }
 
   if settings.problem() is some(problem) { fail problem }
-  Learner { curve: Curve.empty(settings), detector: detector_for(settings) }
+  Learner {
+    curve: Curve.empty(settings),
+    detector: detector_for(settings),
+    timeline: Timeline.empty(),
+  }
 }
 
 // Goes on learning from a curve, such as one that was saved before a restart. It waits for the
 // machine to settle first, as a new learner does.
 pub fn Learner.resume(take curve: Curve) -> Learner {
-  claim identical(result.curve, old curve) and result.run().size == 0
+  claim identical(result.curve, old curve) and result.is_fresh()
 
   detector = detector_for(curve.settings)
-  Learner { curve, detector }
+  Learner { curve, detector, timeline: Timeline.empty() }
 }
 
 // The detector watches each condition, and then the output.
@@ -69,13 +74,16 @@ pub fn Learner.add(edit self, time: Moment, conditions: [F64], output: F64) -> O
   }
 
   // A reading in range is binned exactly when the machine has settled, by the user's own settings.
-  // A faulty one ends the run.
+  // A faulty one ends the run, and one that catches up after a step back in time starts a new one.
   spec is_faulty = not (before.settings.output.low <= output <= before.settings.output.high)
     or any x in conditions { not x.is_finite() }
   spec observation = Observation { time, values: conditions + [output] }
+  spec is_caught_up = (old @timeline).is_caught_up_at(time)
 
+  claim if succeeds { @timeline.follows(old @timeline, time) }
   claim if succeeds and is_faulty { @run().size == 0 }
-  claim if succeeds and not is_faulty {
+  claim if succeeds and not is_faulty and is_caught_up { identical(@run(), [observation]) }
+  claim if succeeds and not is_faulty and not is_caught_up {
     identical(@run(), run_after((old self).run(), observation, before.settings.max_gap))
   }
 
@@ -120,6 +128,7 @@ pub fn Learner.add(edit self, time: Moment, conditions: [F64], output: F64) -> O
   }
 
   @curve.check_condition_count(conditions)
+  if @timeline.advance(time) { @detector.restart() }
 
   // After a faulty reading, there's no telling what the machine was doing.
   if not (@curve.settings.output.accepts(output) and conditions.all(x => x.is_finite())) {
@@ -156,8 +165,10 @@ pub fn Learner.freeze(self) -> Curve {
   @curve
 }
 
-// The readings since the last start, fault or gap.
+// The readings since the last start, fault, gap or break in their order.
 spec fn Learner.run(self) -> [Observation] { @detector.history }
+
+spec fn Learner.is_fresh(self) -> Bool { @run().size == 0 and @timeline.marks.size == 0 }
 
 spec fn tolerances_in(settings: Settings) -> [F64] {
   settings.axes.map(axis => axis.tolerance) + [settings.output.tolerance else F64.infinity()]

@@ -46,6 +46,18 @@ fn is_faulty(reading: Reading) -> Bool {
   reading.values.any(x => not x.is_finite()) or not (0.0 <= reading.values[2] <= 50.0)
 }
 
+// Whether this is the first reading to reach the time of one before it that was stepped back from.
+fn catches_up(stream: [Reading], at: Int) -> Bool {
+  var latest_since: Moment? = none
+  for earlier in reverse stream[..at] {
+    if earlier.time > stream[at].time { return false }
+    if latest_since is some(latest) and earlier.time > latest { return true }
+    latest_since = latest_since else earlier.time
+  }
+
+  false
+}
+
 // Works out what becomes of the last reading, by walking back until the settle time is covered.
 fn model_outcome(stream: [Reading], settle_time: Duration, tolerances: [F64]) -> Outcome {
   now = stream[stream.size - 1]
@@ -60,6 +72,7 @@ fn model_outcome(stream: [Reading], settle_time: Duration, tolerances: [F64]) ->
 
     if now.time - reading.time >= settle_time { return :binned }
     if start == 0 or not (0s <= reading.time - stream[start - 1].time <= 3s) { break }
+    if catches_up(stream, start) { break }
   }
 
   :unsteady
