@@ -132,3 +132,19 @@ test "the random streams have plenty of each outcome" {
   tally = learner.curve.tally
   expect [tally.binned, tally.unsteady, tally.out_of_range].all(count => count > 300)
 }
+
+// Returns what becomes of a reading whose flow and draw have moved from one value to another.
+fn outcome_of_move(from: F64, to: F64, tolerance: F64) -> Outcome {
+  var learner = Learner.new(Settings {
+    ..pump_settings(settle_time: 1s),
+    axes: [Axis.new("flow", [-1e100, 1e100], tolerance)],
+    output: Output { better: :lower, tolerance },
+  })
+
+  _ = learner.add(Moment.epoch(), [from], from)
+  learner.add(Moment.from_seconds(1), [to], to)
+}
+
+test "a meter whose last digit flickers is steady, if that's its tolerance" {
+  expect outcome_of_move(40.2, each(40.1, 40.3), tolerance: 0.1) == :binned
+}
