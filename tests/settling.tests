@@ -148,3 +148,21 @@ fn outcome_of_move(from: F64, to: F64, tolerance: F64) -> Outcome {
 test "a meter whose last digit flickers is steady, if that's its tolerance" {
   expect outcome_of_move(40.2, each(40.1, 40.3), tolerance: 0.1) == :binned
 }
+
+type Digits = Int where -1_000_000_000_000 <= it <= 1_000_000_000_000
+
+test "a tolerance means what it does in decimals, at any level and in any unit" (
+  level: Digits,
+  tolerance: u16,
+  places: u8,
+) {
+  exponent = 10 - Int(places % 40)
+  distance = Int(tolerance) + each(0, 1)
+  outcome = outcome_of_move(
+    F64.from_decimal(level, exponent),
+    F64.from_decimal(level + each(-1, 1) * distance, exponent),
+    F64.from_decimal(Int(tolerance), exponent),
+  )
+
+  expect outcome == if distance <= Int(tolerance) { :binned } else { :unsteady }
+}
