@@ -22,6 +22,7 @@
 - A reading with a NaN, an infinity or an output outside its range is out of range, and starts the wait again. A finite condition that's off the grid doesn't, unless it moved by more than its tolerance.
 - A reading that's older than the one before starts the wait again. So does the first one after it that reaches the time that was stepped back from. Until then the clock is taken to have been reset, so a long enough stretch of late readings is judged by itself.
 - Readings with the same time are separate readings, so duplicates aren't detected.
+- A value may pass its tolerance by 1e-15 of its size, so that a move from 40.1 to 40.2 is within 0.1. That doesn't cover the rounding of readings that were once 32-bit floats.
 - A value is taken to hold until the next reading, so a jump is a transient even if readings are further apart than the settle time.
 - Edges and outputs lie from -1e100 to 1e100, so that their squares can be added up. `min_readings` is at least 2 more than the number of axes, so that a bin's scatter can be measured.
 - Nothing is interpolated between bins, even across the sliver between the last reading of one and the first of the next.

@@ -117,9 +117,13 @@ spec fn stays_within(run: [Observation], signal: Int, tolerance: F64, start: Mom
   any high in 0..run.size {
     any low in 0..run.size {
       are_extremes(run, signal, start, low, high)
-        and value_in(run[high], signal) - value_in(run[low], signal) <= tolerance
+        and is_within(value_in(run[high], signal), value_in(run[low], signal), tolerance)
     }
   }
+}
+
+spec fn is_within(high: F64, low: F64, tolerance: F64) -> Bool {
+  high - low <= tolerance + 1e-15 * max(high.abs(), low.abs())
 }
 
 // Whether the observations at `low` and `high` have the signal's lowest and highest values since
@@ -164,7 +168,10 @@ fn Signal.advance(edit self, time: Moment, value: F64, window_start: Moment) {
 fn Signal.is_calm(self) -> Bool {
   highest = @peak.max_with(@latest)
   lowest = -@negated_peak.max_with(-@latest)
-  highest - lowest <= @tolerance
+
+  // Decimals are rounded to floats, which makes 40.2 - 40.1 a little more than 0.1.
+  rounding = 1e-15 * max(highest.abs(), lowest.abs())
+  highest - lowest <= @tolerance + rounding
 }
 
 data Held { value: F64, until: Moment }

@@ -68,7 +68,8 @@ proof fn calm_means_within(signal: Signal, run: [Observation], index: Int, start
   prove every a in 0..run.size {
     every b in 0..run.size {
       if are_extremes(run, index, start, b, a) {
-        (value_in(run[a], index) - value_in(run[b], index) <= signal.tolerance) == signal.is_calm()
+        is_within(value_in(run[a], index), value_in(run[b], index), signal.tolerance)
+          == signal.is_calm()
       }
     }
   } by {
@@ -78,5 +79,7 @@ proof fn calm_means_within(signal: Signal, run: [Observation], index: Int, start
 
 // Equal floats needn't be identical, since 0 equals -0, so this takes a proof.
 proof fn same_spread(a: F64, b: F64, high: F64, low: F64, tolerance: F64) {
-  claim if a == high and b == low { (a - b <= tolerance) == (high - low <= tolerance) }
+  claim if a == high and b == low {
+    is_within(a, b, tolerance) == is_within(high, low, tolerance)
+  }
 }
