@@ -37,3 +37,9 @@ test "a vast grid costs only as much as its data" {
   curve = learn(settings, [List.filled(31, 55.0)])
   expect curve.needs(includes_empty: false).map(need => need.missing) == [39]
 }
+
+test "a setting that's on a bin's lower edge fills that bin" {
+  axes = [Axis.even("load", 0.0, 1.2, bins: 12, tolerance: 0.0)]
+  points: List<List<F64>> = List.filled_by(48, i => [F64(i % 12) / 10.0, 1.0])
+  expect described(learn(Settings { ..settings_for([]), axes }, points).needs()) == []
+}
