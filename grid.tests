@@ -38,3 +38,15 @@ test "an axis that makes no sense is refused" {
 }
 
 expect "{InvalidAxis { name: "flow", problem: :no_bins }}" == "the axis flow needs at least one bin"
+
+test "every even edge is the exact decimal, at any level and in any unit" (
+  low: i16,
+  width: u8,
+  bins: u8,
+  places: u8,
+) {
+  exponent = 10 - Int(places % 40)
+  edges =
+    List.filled_by(Int(bins) + 2, i => F64.from_decimal(Int(low) + i * (Int(width) + 1), exponent))
+  expect Axis.even("x", edges[0], edges[edges.size - 1], edges.size - 1, 0.0).edges == edges
+}
