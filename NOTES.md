@@ -17,7 +17,7 @@
 7. A bin is listed as needing data exactly when it has too few readings to be used.
 
 ## Other rules
-- A bin includes its lower edge. The last bin of an axis includes its upper edge too.
+- A bin includes its lower edge. The last bin of an axis includes its upper edge too. `Axis.even` gives the decimals that a person would write, such as 0.7 and not 0.7000000000000001.
 - A reading that's both out of range and unsteady is counted as out of range.
 - A reading with a NaN, an infinity or an output outside its range is out of range, and starts the wait again. A finite condition that's off the grid doesn't, unless it moved by more than its tolerance.
 - A reading that's older than the one before starts the wait again. So does the first one after it that reaches the time that was stepped back from. Until then the clock is taken to have been reset, so a long enough stretch of late readings is judged by itself.
@@ -28,7 +28,7 @@
 - Nothing is interpolated between bins, even across the sliver between the last reading of one and the first of the next.
 - A combination may lie outside the readings by a millionth of each condition's observed range, so that rounding doesn't refuse readings that lie along a line.
 - A bin's outline is thinned whenever it passes 48 readings for each axis, to at most 16 for each. So a learner can stop answering at a bin's rim where it answered before. A bin's own average conditions always count as observed.
-- Curves are compared only if all their settings are equal.
+- Curves are compared only if all their settings are equal, except that edges may differ by a millionth of a bin's width.
 - A mix weights each bin by its number of readings, and not by time. A bin is compared at its average conditions in that mix, and is left out if the other curve hasn't observed those.
 - If no bin can be compared, there's no shortfall, and the share left out is 1, even for a curve with no readings.
 - A saved curve is refused if its counts, shape or ranges don't agree. It has no checksum, so a changed digit in a statistic isn't noticed.

@@ -63,7 +63,7 @@ DifferentSettings is Shown {
 }
 
 pub fn compare(baseline: Curve, later: Curve, mix: Mix) -> Comparison fails DifferentSettings {
-  claim fails == (baseline.settings != later.settings)
+  claim fails == not baseline.settings.matches(later.settings)
 
   // A bin is compared only if both sides have enough readings, and have observed its conditions.
   claim if succeeds {
@@ -93,7 +93,7 @@ pub fn compare(baseline: Curve, later: Curve, mix: Mix) -> Comparison fails Diff
     accounts_for(result, result.baseline, baseline) and accounts_for(result, result.later, later)
   }
 
-  if baseline.settings != later.settings { fail DifferentSettings {} }
+  if not baseline.settings.matches(later.settings) { fail DifferentSettings {} }
 
   var compared = List<ComparedBin>(), left_out = List<LeftOutBin>()
   addresses = addresses_in_either(baseline, later)

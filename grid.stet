@@ -5,6 +5,9 @@ import json { Json }
 // The statistics add up the squares of readings, which would overflow with much larger numbers.
 pub const max_magnitude = 1e100
 
+// Edges that differ by less than this share of a bin's width differ only by rounding.
+const negligible_share = 1e-6
+
 // One operating condition, such as flow or wind speed. A bin includes its lower edge, and the last
 // one includes its upper edge too. The tolerance is how far the condition may wander, from lowest
 // to highest, and still be steady.
@@ -42,10 +45,43 @@ pub fn Axis.even(name: Str, low: F64, high: F64, bins: Int, tolerance: F64) -> A
     fails InvalidAxis {
   if bins < 1 { fail InvalidAxis { name, problem: :no_bins } }
 
-  // The last edge isn't calculated, since rounding could leave `high` just outside the axis.
-  var edges = List.filled_by(bins, i => low + (high - low) * F64(i) / F64(bins))
+  // The ends aren't calculated, since rounding could leave one just outside the axis.
+  magnitude = max(low.abs(), high.abs())
+  error = min(1e-15 * magnitude, negligible_share / 2.0 * (high - low) / F64(bins))
+  var edges: List<F64> = [low]
+  for i in 1..bins {
+    edge = low + (high - low) * F64(i) / F64(bins)
+
+    // An edge of 0.7000000000000001 would put readings of 0.7 in the bin below.
+    decimal = round_to_14_digits(edge, magnitude) else edge
+    edges.push(if decimal.is_near(edge, error) { decimal } else { edge })
+  }
+
   edges.push(high)
   Axis.new(name, edges, tolerance)
+}
+
+// Keeps as many decimal places as `magnitude` has in 14 digits. It's none if there's no such place,
+// as for 0 or NaN.
+fn round_to_14_digits(value: F64, magnitude: F64) -> F64? {
+  exponent = (try magnitude.log10().floor().to_int()) - 13
+  digits = try (value / F64.from_decimal(1, exponent)).round().to_int()
+  F64.from_decimal(digits, exponent)
+}
+
+// Whether two axes are the same, but for the rounding of their edges. A saved curve keeps its
+// edges, however they were calculated.
+internal fn Axis.matches(self, other: Axis) -> Bool {
+  if self == other { return true }
+  if @name != other.name or @tolerance != other.tolerance { return false }
+  if @edges.size != other.edges.size { return false }
+  for i in 1..@edges.size {
+    error = negligible_share * (@edges[i] - @edges[i - 1])
+    if not @edges[i - 1].is_near(other.edges[i - 1], error) { return false }
+    if not @edges[i].is_near(other.edges[i], error) { return false }
+  }
+
+  true
 }
 
 fn axis_problem(edges: [F64], tolerance: F64) -> AxisProblem? {

@@ -51,4 +51,26 @@ internal fn Settings.problem(self) -> InvalidSettings? {
   none
 }
 
+// Whether curves that are learned with these two can be compared.
+internal fn Settings.matches(self, other: Settings) -> Bool {
+  claim if self == other { result }
+  claim if result {
+    @output == other.output
+      and @settle_time == other.settle_time
+      and @max_gap == other.max_gap
+      and @min_readings == other.min_readings
+      and @axes.size == other.axes.size
+  }
+
+  if Settings { ..self, axes: other.axes } != other or @axes.size != other.axes.size {
+    return false
+  }
+
+  for i, axis in @axes {
+    if not axis.matches(other.axes[i]) { return false }
+  }
+
+  true
+}
+
 internal fn Output.accepts(self, value: F64) -> Bool { @low <= value <= @high }

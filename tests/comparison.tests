@@ -1,6 +1,6 @@
 import random
 import responsecurve {
-  Comparison, DifferentSettings, Direction, Learner, Mix, Settings, Shortfall, compare,
+  Axis, Comparison, DifferentSettings, Direction, Learner, Mix, Settings, Shortfall, compare,
 }
 import ./helpers { learn, settings_for, sweep }
 
@@ -148,6 +148,34 @@ test "curves with different settings aren't compared" {
   for other in [settings_for(["flow"]), Settings { ..settings, settle_time: 1s }] {
     expect compare(learn(settings, []), learn(other, [])) fails DifferentSettings {}
   }
+}
+
+test "nor are curves whose axes differ by more than rounding" {
+  axis = Axis.new("x", [0.0, 1.0, 1e9], 1.0)
+  settings = Settings { ..settings_for([]), axes: [axis] }
+  for axes in [
+    [Axis.new("x", each([1e-5, 1.0, 1e9], [0.0, 1.00001, 1e9], [0.0, 1.0, 1.00001e9]), 1.0)][..],
+    [Axis.new("x", [0.0, 1.0], 1.0)][..],
+    [Axis.new("x", axis.edges, 2.0)][..],
+    [axis, axis][..],
+  ] {
+    (one, other) = (learn(settings, []), learn(Settings { ..settings, axes }, []))
+    expect compare(one, other) fails DifferentSettings {}
+    expect compare(other, one) fails DifferentSettings {}
+  }
+}
+
+test "a baseline that was saved with unrounded even edges is still compared" (
+  start: i16,
+  width: u8,
+  size: u8,
+) {
+  (low, high, bins) = (F64(start) / 10.0, F64(Int(start) + Int(width) + 1) / 10.0, Int(size) + 1)
+  edges = List.filled_by(bins, i => low + (high - low) * F64(i) / F64(bins)) + [high]
+  earlier = Settings { ..settings_for([]), axes: [Axis.new("x", edges, 1.0)] }
+  settings = Settings { ..earlier, axes: [Axis.even("x", low, high, bins, 1.0)] }
+  comparison = compare(learn(earlier, level(low, 5.0, 4)), learn(settings, level(low, 3.0, 4)))
+  expect shortfall_of(comparison).amount == 2.0
 }
 
 test "two standard errors hold the true shortfall about 19 times in 20" {
