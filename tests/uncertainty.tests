@@ -1,6 +1,6 @@
 import random
 import responsecurve { Axis, Curve, Learner, Settings, compare }
-import ./helpers { settings_for }
+import ./helpers { estimate_at, settings_for }
 
 // The output's error has a part that keeps `persistence` of itself from one reading to the next,
 // and fresh noise whose size is `noise`. The wind changes once in `dwell` readings.
@@ -36,4 +36,24 @@ test "an error that's shared by several bins doesn't look like wear" {
 
 test "nor does a lasting error that's hidden under fresh noise" {
   expect false_alarms_in_100(Site { bins: 1, dwell: 1, persistence: 0.95, noise: 1.0 }) <= 12
+}
+
+// If a standard error is right, the real errors are about as large, by their root mean square.
+test "standard errors are the size of the real errors, however the bins and the errors are laid out" {
+  set_time_limit(120s)
+  (persistence, noise) = each((0.0, 0.0), (0.5, 0.0), (0.9, 0.0), (0.9, 1.0))
+  site = Site { bins: each(1, 5, 15), dwell: each(1, 5), persistence, noise }
+  var rng = random.new(1), of_shortfall = 0.0, of_estimate = 0.0
+  for _ in 0..100 {
+    (baseline, later) = (watch(site, edit rng), watch(site, edit rng))
+    shortfall = compare(baseline, later).shortfall else panic("nothing was compared")
+    of_shortfall += (shortfall.amount / shortfall.standard_error).powi(2)
+    for curve in [baseline, later] {
+      estimate = estimate_at(curve, [9.0])
+      of_estimate += ((estimate.output - 90.0) / estimate.standard_error).powi(2)
+    }
+  }
+
+  expect 0.7 <= (of_shortfall / 100.0).sqrt() <= 1.3
+  expect 0.7 <= (of_estimate / 200.0).sqrt() <= 1.3
 }
