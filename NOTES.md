@@ -30,6 +30,7 @@
 - A bin's outline is thinned whenever it passes 48 readings for each axis, to at most 16 for each. So a learner can stop answering at a bin's rim where it answered before. A bin's own average conditions always count as observed.
 - Curves are compared only if all their settings are equal, except that edges may differ by a millionth of a bin's width.
 - A mix weights each bin by its number of readings, and not by time. A bin is compared at its average conditions in that mix, and is left out if the other curve hasn't observed those.
+- A standard error is the larger of two: one from the scatter of neighboring readings, and one from the differences between periods. So with only fresh noise, it's about a tenth too large.
 - If no bin can be compared, there's no shortfall, and the share left out is 1, even for a curve with no readings.
 - A saved curve is refused if its counts, shape or ranges don't agree. It has no checksum, so a changed digit in a statistic isn't noticed.
 - A resumed learner waits for the machine to settle, as a new one does.

@@ -6,6 +6,7 @@ import ./fit { Estimate, Fit }
 import ./grid { Address, Axis, locate }
 import ./moments { Moments }
 import ./outline { Outline }
+import ./periods { Periods, Pulls }
 
 // A range of one condition, including both ends.
 pub data Span { low: F64, high: F64 }
@@ -16,12 +17,14 @@ pub type Bin {
   pub readonly seen: List<Span>,
   moments: Moments,
   pub readonly outline: Outline = Outline.empty(),
+  periods: Periods = Periods.empty(),
 }
 
 pub Bin is Json
 
-// A point is a reading's conditions, followed by its output.
-pub fn Bin.new(point: [F64]) -> Bin {
+// A point is a reading's conditions, followed by its output. Its position counts the readings that
+// the curve has binned before it.
+pub fn Bin.new(position: Size, point: [F64]) -> Bin {
   require point.size >= 1
 
   claim result.count() == 1 and result.seen.size == point.size - 1
@@ -32,10 +35,12 @@ pub fn Bin.new(point: [F64]) -> Bin {
   seen = point[..point.size - 1].map(x => Span { low: x, high: x })
   var outline = Outline.empty()
   if seen.size > 1 { outline.add(point[..seen.size]) }
-  Bin { seen, moments: Moments.new(point), outline }
+  var periods = Periods.empty()
+  periods.add(position, point)
+  Bin { seen, moments: Moments.new(point), outline, periods }
 }
 
-pub fn Bin.add(edit self, point: [F64]) {
+pub fn Bin.add(edit self, position: Size, point: [F64]) {
   require point.size == @seen.size + 1
 
   claim @count() == (old self).count() + 1 and @seen.size == old @seen.size
@@ -46,6 +51,7 @@ pub fn Bin.add(edit self, point: [F64]) {
   claim @seen.size <= 1 or @outline.is_drawn_from(old @outline, point[..@seen.size])
 
   @moments.add(point)
+  @periods.add(position, point)
   if @seen.size > 1 { @outline.add(point[..@seen.size]) }
   for i, edit span in @seen {
     span = Span { low: min(span.low, point[i]), high: max(span.high, point[i]) }
@@ -104,7 +110,18 @@ pub fn Bin.estimate(self, conditions: [F64]) -> Estimate? {
 
   if not (@is_within_spans(conditions) and @surrounds(conditions)) { return none }
   fit = Fit.new(@moments)
-  if fit.is_off_trend(conditions) { none } else { fit.estimate(conditions) }
+  if fit.is_off_trend(conditions) { return none }
+
+  // The fit sees the errors that are brief, and the periods see those that last.
+  estimate = fit.estimate(conditions)
+  pulls = @periods.pulls(@periods.length(), @count(), point => fit.pull_of(point, conditions))
+  Estimate { ..estimate, standard_error: max(estimate.standard_error, pulls.standard_error()) }
+}
+
+// Returns how far each period of this length moved the estimate for these conditions.
+pub fn Bin.pulls(self, conditions: [F64], period_length: Int) -> Pulls {
+  fit = Fit.new(@moments)
+  @periods.pulls(period_length, @count(), point => fit.pull_of(point, conditions))
 }
 
 // A bin that was saved before bins had outlines has no readings to draw one from. But its moments
@@ -126,9 +143,10 @@ pub fn Bin.supply_outline(edit self) {
 }
 
 // Whether a saved bin is complete, and has only seen conditions that belong at its address.
-pub fn Bin.is_sound(self, axes: [Axis], address: Address) -> Bool {
+pub fn Bin.is_sound(self, axes: [Axis], address: Address, binned: Int) -> Bool {
   @seen.size == axes.size
     and @moments.is_sound(axes.size + 1)
+    and @periods.is_sound(axes.size + 1, @count(), binned)
     and @seen.all(span => span.low <= span.high)
     and locate(axes, @seen.map(span => span.low)) == address
     and locate(axes, @seen.map(span => span.high)) == address

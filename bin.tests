@@ -8,8 +8,8 @@ test "the outline that's supplied from moments lies within the true one" (seed: 
     offsets.map(offset => offset + F64(rng.below(3) * rng.below(3)) * 1.1) + [0.0]
   })
 
-  var bin = Bin.new(points[0])
-  for point in points[1..] { bin.add(point) }
+  var bin = Bin.new(0, points[0])
+  for point in points[1..] { bin.add(bin.count(), point) }
   var earlier = Bin { ..bin, outline: Outline.empty() }
   earlier.supply_outline()
   expect earlier.outline.points.chunks(offsets.size)
@@ -17,8 +17,8 @@ test "the outline that's supplied from moments lies within the true one" (seed: 
 }
 
 test "no outline is supplied if a condition varied only in its last digits" {
-  var bin = Bin.new([1e13, 0.0, 0.0])
-  for point in [[1e13 + 1.1, 1.1, 0.0], [1e13 + 4.4, 4.4, 0.0]] { bin.add(point) }
+  var bin = Bin.new(0, [1e13, 0.0, 0.0])
+  for point in [[1e13 + 1.1, 1.1, 0.0], [1e13 + 4.4, 4.4, 0.0]] { bin.add(bin.count(), point) }
   var earlier = Bin { ..bin, outline: Outline.empty() }
   earlier.supply_outline()
   expect earlier.outline.points.is_empty()

@@ -4,6 +4,7 @@ import math
 import ./curve { Curve, Tally }
 import ./fit { Estimate }
 import ./grid { Address, Region, region_at }
+import ./periods { Pulls, period_length }
 import ./settings { Direction }
 
 // Which curve's conditions both are measured under. The later one's says what was really lost, and
@@ -127,7 +128,7 @@ pub fn compare(baseline: Curve, later: Curve, mix: Mix) -> Comparison fails Diff
   proof covers_every_reading(addresses, baseline)
   proof covers_every_reading(addresses, later)
   Comparison {
-    shortfall: overall_shortfall(compared),
+    shortfall: overall_shortfall(compared, baseline, later),
     baseline: coverage_of(baseline, compared),
     later: coverage_of(later, compared),
     compared,
@@ -189,8 +190,8 @@ fn shortfall_between(expected: Estimate, actual: Estimate, better: Direction) ->
   Shortfall { expected: expected.output, actual: actual.output, amount, standard_error }
 }
 
-// The weighted mean of the bins, whose errors are taken to be independent.
-fn overall_shortfall(bins: [ComparedBin]) -> Shortfall? {
+// The weighted mean of the bins.
+fn overall_shortfall(bins: [ComparedBin], baseline: Curve, later: Curve) -> Shortfall? {
   if bins.is_empty() { return none }
   total = math.sum_of(bins, bin => F64(bin.weight))
   var sum = Shortfall { expected: 0.0, actual: 0.0, amount: 0.0, standard_error: 0.0 }
@@ -202,7 +203,23 @@ fn overall_shortfall(bins: [ComparedBin]) -> Shortfall? {
     sum.standard_error = sum.standard_error.hypot(share * bin.shortfall.standard_error)
   }
 
-  sum
+  // That takes the bins to err independently, but those that are visited in turn may err together.
+  shared = pulls_on(baseline, bins, total)
+    .standard_error()
+    .hypot(pulls_on(later, bins, total).standard_error())
+  Shortfall { ..sum, standard_error: max(sum.standard_error, shared) }
+}
+
+// How far each of a curve's periods moved its output, over all of these bins.
+fn pulls_on(curve: Curve, bins: [ComparedBin], total_weight: F64) -> Pulls {
+  length = period_length(curve.tally.binned)
+  var pulls = Pulls {}
+  for entry in bins {
+    bin = curve.bins.get(entry.region.address) else panic("a compared bin is on both sides")
+    pulls.add(bin.pulls(entry.conditions, length), F64(entry.weight) / total_weight)
+  }
+
+  pulls
 }
 
 fn coverage_of(curve: Curve, bins: [ComparedBin]) -> Coverage {

@@ -33,9 +33,9 @@ internal fn Curve.count_out_of_range(edit self) { @tally.out_of_range += 1 }
 
 internal fn Curve.fold_in(edit self, address: Address, point: [F64]) {
   if edit @bins.get(address) is some(bin) {
-    bin.add(point)
+    bin.add(@tally.binned, point)
   } else {
-    @bins[address] = Bin.new(point)
+    @bins[address] = Bin.new(@tally.binned, point)
   }
 
   @tally.binned += 1
@@ -139,7 +139,7 @@ pub fn Curve.to_json(self) -> Text { json.encode(self) }
 pub fn Curve.from_json(source: [u8]) -> Curve fails InvalidCurve {
   var curve = json.decode_saved<Curve>(source) catch e { fail InvalidCurve { reason: "{e}" } }
   for address, bin in curve.bins {
-    if not bin.is_sound(curve.settings.axes, address) {
+    if not bin.is_sound(curve.settings.axes, address, curve.tally.binned) {
       fail InvalidCurve { reason: "the bin at {address} is damaged" }
     }
   }

@@ -81,6 +81,17 @@ pub fn Fit.estimate(self, conditions: [F64]) -> Estimate {
   Estimate { output, standard_error, scatter, readings }
 }
 
+// How far a reading at this point moves the estimate for these conditions, by its error.
+pub fn Fit.pull_of(self, point: [F64], conditions: [F64]) -> F64 {
+  own = point[..conditions.size]
+  influence = 1.0 / F64(@moments.count) + math.sum_of(
+    @components,
+    each => @value_of(each, conditions) * @value_of(each, own) / each.squares,
+  )
+
+  influence * @value_of(@residual, point)
+}
+
 // How many readings it takes to learn as much as from one independent reading. Those that are close
 // in time tend to err alike, and without this, a faster logger would seem to give more certainty.
 fn Fit.redundancy(self) -> F64 {
@@ -113,9 +124,9 @@ fn Fit.leverage(self, components: [Component], conditions: [F64]) -> F64 {
   math.sum_of(components, component => @value_of(component, conditions).powi(2) / component.squares)
 }
 
-// A component's value at these conditions and the mean output.
-fn Fit.value_of(self, component: Component, conditions: [F64]) -> F64 {
+// A component's value at a point. If that's only conditions, the output is taken to be the mean.
+fn Fit.value_of(self, component: Component, point: [F64]) -> F64 {
   var sum = 0.0
-  for i, x in conditions { sum += component.weights[i] * (x - @moments.means[i]) }
+  for i, x in point { sum += component.weights[i] * (x - @moments.means[i]) }
   sum
 }

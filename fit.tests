@@ -33,6 +33,22 @@ test "a line agrees with the textbook's formulas" (seed: u64) {
   )
 }
 
+test "a reading's pull is how far its error moves the estimate" {
+  var rng = random.new(u64(each(0..10)))
+  var points: List<List<F64>> = List.filled_by(5000, _ => {
+    a = rng.float()
+    b = a + rng.float()
+    [a, b, 2.0 * a - 3.0 * b]
+  })
+
+  exact = Fit.new(moments_of(points)).estimate([0.9, 1.0]).output
+  points[0][2] += 1.0
+  moments = moments_of(points)
+  fit = Fit.new(moments)
+  moved = fit.estimate([0.9, 1.0]).output - exact
+  expect fit.pull_of(points[0], [0.9, 1.0]).is_near(moved, 0.01 * moved.abs())
+}
+
 test "a plane is recovered from conditions that are correlated" {
   var rng = random.new(1)
   moments = moments_of(List.filled_by(50, _ => {

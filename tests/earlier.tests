@@ -1,5 +1,5 @@
-// These curves were saved before bins had outlines. In each, the conditions took turns to step
-// through 0, 3, 6 and 9 while any other stayed at 0, and the output was their sum.
+// The first two curves were saved before bins had outlines. In each, the conditions took turns to
+// step through 0, 3, 6 and 9 while any other stayed at 0, and the output was their sum.
 
 import responsecurve { Curve, Learner, Tally, compare }
 import ./helpers { estimate_at }
@@ -33,4 +33,18 @@ test "new readings widen its outline, which is saved" {
   curve = Curve.from_json(learner.curve.to_json())
   expect curve.expected(each([8.0, 8.0], [7.0, 0.0])) is :known(_)
   expect curve.to_json() == learner.curve.to_json()
+}
+
+// This one has an outline, but was saved before bins had periods.
+const no_periods: [u8] = embed "earlier/no_periods.json"
+
+test "a curve without periods answers as it did, and can go on learning" {
+  curve = Curve.from_json(no_periods)
+  estimate = estimate_at(curve, [5.0, 5.0])
+  expect estimate.output == 10.0 and estimate.standard_error.is_near(1.0, 1e-12)
+
+  var learner = Learner.resume(curve)
+  for _ in 0..40 { _ = learner.add(Moment.epoch(), [5.0, 5.0], 10.0) }
+  later = Curve.from_json(learner.curve.to_json())
+  expect compare(curve, later).shortfall is some(shortfall) and shortfall.amount == 0.0
 }

@@ -57,10 +57,20 @@ test "a damaged curve is refused" {
     (`[[2],[1,0.5]]`, `[[2],[1]]`),
     (`[[2],[1,0.5]]`, `[[-2],[1,0.5]]`),
     (`"tally"`, `"talon"`),
+    (`"first":1`, `"first":2`),
+    (`"first":0,"count":1`, `"first":0,"count":2`),
+    (`"first":0,"count":1`, `"first":0,"count":0`),
+    (`"means":[43,2]`, `"means":[43]`),
+    (`"means":[43,2]`, `"means":[43,"NaN"]`),
   )
 
   expect saved_curve().contains(good)
   expect Curve.from_json(saved_curve().replace(good, bad)) fails InvalidCurve { .. }
+}
+
+test "periods that are out of order are refused" {
+  swapped = saved_curve().replace(`"first":0`, `"first":X`).replace(`"first":1`, `"first":0`)
+  expect Curve.from_json(swapped.replace("X", "1")) fails InvalidCurve { .. }
 }
 
 test "a damaged outline is refused" {

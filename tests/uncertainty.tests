@@ -40,7 +40,6 @@ test "nor does a lasting error that's hidden under fresh noise" {
 
 // If a standard error is right, the real errors are about as large, by their root mean square.
 test "standard errors are the size of the real errors, however the bins and the errors are laid out" {
-  set_time_limit(120s)
   (persistence, noise) = each((0.0, 0.0), (0.5, 0.0), (0.9, 0.0), (0.9, 1.0))
   site = Site { bins: each(1, 5, 15), dwell: each(1, 5), persistence, noise }
   var rng = random.new(1), of_shortfall = 0.0, of_estimate = 0.0

@@ -1,0 +1,98 @@
+// Keeps a bin's average point in each of a few long periods, which all of a curve's bins share.
+//
+// An error that lasts for many readings doesn't average out as noise does, and it's shared by every
+// bin that the machine visits meanwhile. It shows as a difference between one period and another.
+
+import json { Json }
+
+// More periods would measure that difference more precisely, but miss the errors that outlast one.
+pub const max_periods = 16
+
+// Periods are measured in the curve's binned readings, and double in length as those grow.
+pub fn period_length(readings: Int) -> Int {
+  var length = 1
+  while length * max_periods < readings { length *= 2 }
+  length
+}
+
+// `first` is the position, among the curve's binned readings, of the first of these `count`.
+pub data Period { first: Size, count: Size, means: List<F64> }
+
+fn Period.absorb(edit self, means: [F64], count: Size) {
+  @count += count
+  share = F64(count) / F64(@count)
+  for i, edit mean in @means { mean += (means[i] - mean) * share }
+}
+
+// The periods are in order, and only those with a reading are kept.
+pub type Periods { pub readonly list: List<Period> = [] }
+
+pub Periods is Json
+
+pub fn Periods.empty() -> Periods { Periods {} }
+
+// Adds the point that's at this position among the curve's binned readings.
+pub fn Periods.add(edit self, position: Size, point: [F64]) {
+  length = period_length(position + 1)
+  if edit @list.last() is some(last) and last.first / length == position / length {
+    return last.absorb(point, 1)
+  }
+
+  @list.push(Period { first: position, count: 1, means: copy point })
+  if @list.size > max_periods { @merge(length) }
+}
+
+fn Periods.merge(edit self, length: Int) {
+  for period in replace(edit @list, []) {
+    if edit @list.last() is some(last) and last.first / length == period.first / length {
+      last.absorb(period.means, period.count)
+    } else {
+      @list.push(period)
+    }
+  }
+}
+
+// The shortest length that these periods can be measured in.
+pub fn Periods.length(self) -> Int { period_length((@list.last()?.first else 0) + 1) }
+
+// Whether saved periods suit points of this size, in a bin that has `count` of a curve's `binned`
+// readings.
+pub fn Periods.is_sound(self, size: Int, count: Int, binned: Int) -> Bool {
+  @list.size <= max_periods
+    and @list.map(period => period.first).is_sorted()
+    and @list.sum(period => period.count) <= count
+    and @list.all(period => period.count >= 1 and period.first + period.count <= binned)
+    and @list.all(period => period.means.size == size and period.means.all(x => x.is_finite()))
+}
+
+// How far each period's errors moved an estimate. Those of several bins in one curve can be added.
+pub data Pulls { amounts: [F64; max_periods] = [0.0; max_periods] }
+
+pub fn Pulls.add(edit self, other: Pulls, share: F64) {
+  for i, edit amount in @amounts { amount += share * other.amounts[i] }
+}
+
+// The periods are taken to err independently.
+pub fn Pulls.standard_error(self) -> F64 {
+  var total = 0.0
+  for amount in @amounts { total = total.hypot(amount) }
+  total
+}
+
+// Adds up the pull of each reading, over periods of this length, for a bin with `count` readings.
+pub fn Periods.pulls(self, length: Int, count: Int, pull_of: fn([F64]) -> F64) -> Pulls {
+  var pulls = Pulls {}, counts = [0; max_periods]
+  for period in @list {
+    pulls.amounts[period.first / length] += F64(period.count) * pull_of(period.means)
+    counts[period.first / length] += period.count
+  }
+
+  // The fit leans toward each period by its share of the readings, which hides some of its error.
+  // If one period has them all, there's nothing to measure it against.
+  for i, edit amount in pulls.amounts {
+    others = count - counts[i]
+    amount = if others == 0 { 0.0 } else { amount * (F64(count) / F64(others)).sqrt() }
+  }
+
+  pulls
+}

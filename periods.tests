@@ -1,0 +1,25 @@
+import math
+import random
+
+expect [0, 16, 17, 32, 33].map(readings => period_length(readings)) == [1, 1, 2, 2, 4]
+
+test "each period pulls by the total of its own points, however they were merged" (seed: u64) {
+  var rng = random.new(seed), periods = Periods.empty(), points = List<(Int, F64)>()
+  readings = 1 + rng.below(600)
+  share = rng.float()
+  for position in 0..readings {
+    if not rng.chance(share) { continue }
+    value = rng.normal()
+    points.push((position, value))
+    periods.add(position, [value])
+    expect periods.is_sound(1, points.size, position + 1)
+  }
+
+  length = period_length(readings)
+  for i, amount in periods.pulls(length, points.size, point => point[0]).amounts {
+    own = points.filter(each => each.0 / length == i).map(each => each.1)
+    others_share = 1.0 - F64(own.size) / F64(points.size)
+    expected = if own.size == points.size { 0.0 } else { math.sum(own) / others_share.sqrt() }
+    expect amount.is_near(expected, 1e-9)
+  }
+}
