@@ -6,13 +6,17 @@
 - **How finely are conditions "observed"?** More finely than a bin. A bin from 40 to 50 that has only seen 41 to 43 says nothing about 49. With several conditions, the combination has to be a weighted average of the bin's readings, and within about four standard deviations of their trend.
 - **Is a gap between readings "beyond" them?** No, within one bin. Readings at 41 and 49 answer for 45. Likewise readings along (0 to 9.8, 0) and (0, 0 to 9.8) answer for (4, 4), but not for (5, 5) or (9, 9). Narrower bins leave smaller gaps.
 - **What about a curve with several conditions that was saved before bins had outlines?** Rule 3 comes before keeping its old answers. It's read, but only answers in the middle of each bin, where its statistics show that it's among the readings. So more of a comparison is left out, until the baseline is learned again from its log.
+- **Should the user state each condition sensor's noise?** Without that, a slope can't be corrected for it. With flow noise of 0.25, an unchanged machine that moved from a set point of 45 to 44.5 showed a shortfall of 1.1%, at 200 standard errors or more. Today the README warns of it.
+- **Should a rare way of running count as observed?** The rule about the trend refuses it, even with 100 readings at that very combination, if 4,900 others in the bin lie along a line. Dropping the rule would answer there, but also all across the hollow between them.
+- **Should repeated readings be dropped?** A log that's fed in twice counts twice toward `min_readings`. Dropping readings that aren't newer would stop that, but a clock that was set back would then stop the learning.
+- **Should a save have a checksum?** A changed digit gives a wrong answer with no warning, even one that puts a bin's average outside its range. A checksum would also refuse a save that was edited on purpose.
 
 ## What must always hold
 1. Every reading is counted exactly once: as binned, unsteady or out of range.
 2. A reading that's taken before the machine has settled never shapes the curve.
 3. I'm never given an expected output for conditions beyond those that were observed.
 4. A comparison uses only bins with enough evidence on both sides, and tells me the share that it left out.
-5. Running the same machine under other conditions doesn't look like wear, as long as my bins are narrow enough for its response to be nearly straight across each.
+5. Running the same machine under other conditions doesn't look like wear, as long as my bins are narrow enough for its response to be nearly straight across each, and my conditions are measured with little noise.
 6. A frozen baseline never changes.
 7. A bin is listed as needing data exactly when it has too few readings to be used.
 
