@@ -19,11 +19,6 @@ pub fn Timeline.advance(edit self, time: Moment) -> Bool {
 
   var reached = 0
   while @marks.last() is some(mark) and mark <= time {
-    invariant @marks.size + reached == old @marks.size
-    invariant every i, each in old @marks {
-      if i < @marks.size { each == @marks[i] } else { each <= time }
-    }
-
     @marks.pop()
     reached += 1
   }

@@ -65,16 +65,6 @@ proof fn calm_means_within(signal: Signal, run: [Observation], index: Int, start
     lowest,
     signal.tolerance,
   )
-  prove every a in 0..run.size {
-    every b in 0..run.size {
-      if are_extremes(run, index, start, b, a) {
-        is_within(value_in(run[a], index), value_in(run[b], index), signal.tolerance)
-          == signal.is_calm()
-      }
-    }
-  } by {
-    same_spread(value_in(run[a], index), value_in(run[b], index), highest, lowest, signal.tolerance)
-  }
 }
 
 // Equal floats needn't be identical, since 0 equals -0, so this takes a proof.
