@@ -1,15 +1,7 @@
 # Notes
 
 ## Open questions about the spec
-- **Is a shortfall less output, or worse performance?** A worn turbine gives less, but a worn pump draws more. The user says which way is better, and a positive shortfall always means worse.
-- **Whose mix of conditions is "the same mix"?** The later curve's by default, which says what was really lost. The baseline's can be chosen, to follow a trend over several periods.
-- **How finely are conditions "observed"?** More finely than a bin. A bin from 40 to 50 that has only seen 41 to 43 says nothing about 49. With several conditions, the combination has to be a weighted average of the bin's readings, and within about four standard deviations of their trend.
-- **Is a gap between readings "beyond" them?** No, within one bin. Readings at 41 and 49 answer for 45. Likewise readings along (0 to 9.8, 0) and (0, 0 to 9.8) answer for (4, 4), but not for (5, 5) or (9, 9). Narrower bins leave smaller gaps.
-- **What about a curve with several conditions that was saved before bins had outlines?** Rule 3 comes before keeping its old answers. It's read, but only answers in the middle of each bin, where its statistics show that it's among the readings. So more of a comparison is left out, until the baseline is learned again from its log.
-- **Should the user state each condition sensor's noise?** Without that, a slope can't be corrected for it. With flow noise of 0.25, an unchanged machine that moved from a set point of 45 to 44.5 showed a shortfall of 1.1%, at 200 standard errors or more. Today the README warns of it.
-- **Should a rare way of running count as observed?** The rule about the trend refuses it, even with 100 readings at that very combination, if 4,900 others in the bin lie along a line. Dropping the rule would answer there, but also all across the hollow between them.
-- **Should repeated readings be dropped?** A log that's fed in twice counts twice toward `min_readings`. Dropping readings that aren't newer would stop that, but a clock that was set back would then stop the learning.
-- **Should a save have a checksum?** A changed digit gives a wrong answer with no warning, even one that puts a bin's average outside its range. A checksum would also refuse a save that was edited on purpose.
+None.
 
 ## What must always hold
 1. Every reading is counted exactly once: as binned, unsteady or out of range.
@@ -19,13 +11,20 @@
 5. Running the same machine under other conditions doesn't look like wear, as long as my bins are narrow enough for its response to be nearly straight across each, and my conditions are measured with little noise.
 6. A frozen baseline never changes.
 7. A bin is listed as needing data exactly when it has too few readings to be used.
+8. Curves are compared only if every axis agrees, but for the rounding of edges.
 
 ## Other rules
+- The user says whether a higher or a lower output is better, and a positive shortfall always means worse.
+- "The same mix" is the later curve's by default, which says what was really lost. The baseline's can be chosen, to follow a trend over several periods.
+- Conditions are observed more finely than a bin. A bin from 40 to 50 that has only seen 41 to 43 says nothing about 49. With several conditions, the combination has to be a weighted average of the bin's readings, and within about four standard deviations of their trend.
+- Within one bin, a gap between readings isn't beyond them. Readings at 41 and 49 answer for 45. Likewise readings along (0 to 9.8, 0) and (0, 0 to 9.8) answer for (4, 4), but not for (5, 5) or (9, 9).
+- A rare way of running that's off the trend is refused, even with 100 readings at that very combination, if 4,900 others in the bin lie along a line.
+- A curve with several conditions that was saved before bins had outlines is read, but only answers in the middle of each bin, where its statistics show that it's among the readings. Rule 3 comes before keeping its old answers.
 - A bin includes its lower edge. The last bin of an axis includes its upper edge too. `Axis.even` gives the decimals that a person would write, such as 0.7 and not 0.7000000000000001.
 - A reading that's both out of range and unsteady is counted as out of range.
 - A reading with a NaN, an infinity or an output outside its range is out of range, and starts the wait again. A finite condition that's off the grid doesn't, unless it moved by more than its tolerance.
 - A reading that's older than the one before starts the wait again. So does the first one after it that reaches the time that was stepped back from. Until then the clock is taken to have been reset, so a long enough stretch of late readings is judged by itself.
-- Readings with the same time are separate readings, so duplicates aren't detected.
+- Readings with the same time are separate readings, so a log that's fed in twice counts twice toward `min_readings`.
 - A value may pass its tolerance by 1e-15 of its size, so that a move from 40.1 to 40.2 is within 0.1. That doesn't cover the rounding of readings that were once 32-bit floats.
 - A value is taken to hold until the next reading, so a jump is a transient even if readings are further apart than the settle time.
 - Edges and outputs lie from -1e100 to 1e100, so that their squares can be added up. `min_readings` is at least 2 more than the number of axes, so that a bin's scatter can be measured.
