@@ -64,7 +64,7 @@ DifferentSettings is Shown {
 }
 
 pub fn compare(baseline: Curve, later: Curve, mix: Mix) -> Comparison fails DifferentSettings {
-  claim fails == not baseline.settings.matches(later.settings)
+  claim fails == not baseline.settings.agrees_with(later.settings)
 
   // A bin is compared only if both sides have enough readings, and have observed its conditions.
   claim if succeeds {

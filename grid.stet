@@ -69,9 +69,24 @@ fn round_to_14_digits(value: F64, magnitude: F64) -> F64? {
   F64.from_decimal(digits, exponent)
 }
 
+// Whether two axes are the same in everything but their edges, and each bin's edges are the same to
+// a millionth of its width.
+internal spec fn Axis.agrees_with(self, other: Axis) -> Bool {
+  self == other
+    or (@name == other.name
+      and @tolerance == other.tolerance
+      and @edges.size == other.edges.size
+      and every i in 1..@edges.size {
+        @edges[i - 1].is_near(other.edges[i - 1], 1e-6 * (@edges[i] - @edges[i - 1]))
+          and @edges[i].is_near(other.edges[i], 1e-6 * (@edges[i] - @edges[i - 1]))
+      })
+}
+
 // Whether two axes are the same, but for the rounding of their edges. A saved curve keeps its
 // edges, however they were calculated.
 internal fn Axis.matches(self, other: Axis) -> Bool {
+  claim result == @agrees_with(other)
+
   if self == other { return true }
   if @name != other.name or @tolerance != other.tolerance { return false }
   if @edges.size != other.edges.size { return false }

@@ -51,16 +51,20 @@ internal fn Settings.problem(self) -> InvalidSettings? {
   none
 }
 
+// Whether two settings are the same, but for the rounding of edges.
+internal spec fn Settings.agrees_with(self, other: Settings) -> Bool {
+  @output == other.output
+    and @settle_time == other.settle_time
+    and @max_gap == other.max_gap
+    and @min_readings == other.min_readings
+    and @axes.size == other.axes.size
+    and every i, axis in @axes { axis.agrees_with(other.axes[i]) }
+}
+
 // Whether curves that are learned with these two can be compared.
 internal fn Settings.matches(self, other: Settings) -> Bool {
   claim if self == other { result }
-  claim if result {
-    @output == other.output
-      and @settle_time == other.settle_time
-      and @max_gap == other.max_gap
-      and @min_readings == other.min_readings
-      and @axes.size == other.axes.size
-  }
+  claim result == @agrees_with(other)
 
   if Settings { ..self, axes: other.axes } != other or @axes.size != other.axes.size {
     return false

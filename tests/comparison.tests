@@ -165,6 +165,26 @@ test "nor are curves whose axes differ by more than rounding" {
   }
 }
 
+test "every axis has to agree, wherever it is in the list" {
+  head = Axis.new("head", [0.0, 10.0, 20.0], 1.0)
+  odd = each(
+    Axis.new("temperature", head.edges, 1.0),
+    Axis.new("head", [0.0, 11.0, 20.0], 1.0),
+    Axis.new("head", head.edges, 2.0),
+  )
+
+  size = each(2, 3)
+  at = each(0..size)
+  flow = Axis.new("flow", [40.0, 50.0], 1.0)
+  curves = [head, odd].map(axis => {
+    axes = List.filled_by(size, i => if i == at { axis } else { flow })
+    learn(Settings { ..settings_for([], min_readings: 30), axes }, [])
+  })
+
+  expect compare(curves[0], curves[1]) fails DifferentSettings {}
+  expect compare(curves[1], curves[0]) fails DifferentSettings {}
+}
+
 test "a baseline that was saved with unrounded even edges is still compared" (
   start: i16,
   width: u8,
