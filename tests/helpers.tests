@@ -11,6 +11,11 @@ pub fn settings_for(names: [Str], min_readings: Int = 4, better: Direction = :hi
   }
 }
 
+// A pump's draw is better if it's lower, and a bin needs the default of 30 readings.
+pub fn pump_settings(axes: [Axis]) -> Settings {
+  Settings { axes: copy axes, output: Output { better: :lower }, settle_time: 0s, max_gap: 1s }
+}
+
 // Each point is some conditions, followed by an output.
 pub fn learn(settings: Settings, points: [List<F64>]) -> Curve {
   var learner = Learner.new(settings)
@@ -27,6 +32,11 @@ pub fn sweep(low: F64, high: F64, count: Size, output: fn(F64) -> F64) -> List<L
     x = low + (high - low) * F64(i) / F64(count - 1)
     [x, output(x)]
   })
+}
+
+// Returns this many points, which go through the given ones by turns.
+pub fn cycle(points: [List<F64>], count: Size) -> List<List<F64>> {
+  List.filled_by(count, i => points[i % points.size])
 }
 
 pub fn estimate_at(curve: Curve, conditions: [F64]) -> Estimate {

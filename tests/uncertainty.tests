@@ -1,6 +1,6 @@
 import random
 import responsecurve { Axis, Curve, Learner, Settings, compare }
-import ./helpers { estimate_at, settings_for }
+import ./helpers { cycle, estimate_at, learn, pump_settings, settings_for }
 
 // The output's error has a part that keeps `persistence` of itself from one reading to the next,
 // and fresh noise whose size is `noise`. The wind changes once in `dwell` readings.
@@ -55,4 +55,39 @@ test "standard errors are the size of the real errors, however the bins and the 
 
   expect 0.7 <= (of_shortfall / 100.0).sqrt() <= 1.3
   expect 0.7 <= (of_estimate / 200.0).sqrt() <= 1.3
+}
+
+// The two curves agree on average, and only `erring` has errors. It makes no difference which of
+// them is the baseline, so long as the mix is the other one's.
+fn expect_overall_error(erring: Curve, exact: Curve, standard_error: F64) {
+  for comparison in [compare(erring, exact), compare(exact, erring, :baseline)] {
+    shortfall = comparison.shortfall else panic("nothing was compared")
+    expect shortfall.amount.is_near(0.0, 1e-9)
+    expect shortfall.standard_error.is_near(standard_error, 0.0005)
+  }
+}
+
+test "a lasting error that bins share counts by their weights" {
+  settings = pump_settings([Axis.even("flow", 0.0, 200.0, bins: 20, tolerance: 1.0)])
+  var points = List<List<F64>>()
+  for stretch in 0..8 {
+    output = if stretch % 2 == 0 { 11.0 } else { 9.0 }
+    points += cycle([[5.0, output], [15.0, output], [25.0, output], [35.0, output]], 1024)
+  }
+
+  for flow in 45..=195 by 10 { points += cycle([[F64(flow), 10.0]], 30) }
+  exact = learn(settings, points.map(point => [point[0], 10.0]))
+  expect_overall_error(learn(settings, points), exact, 0.357)
+}
+
+test "a lasting error that bins share counts at the conditions that are compared" {
+  settings = pump_settings([Axis.even("flow", 0.0, 40.0, bins: 4, tolerance: 1.0)])
+  var points = List<List<F64>>()
+  for stretch in 0..16 {
+    (flow, output) = [(1.0, 10.0), (9.0, 11.0), (1.0, 10.0), (9.0, 9.0)][stretch % 4]
+    points += List.filled_by(1024, i => [flow + 10.0 * F64(i % 4), output])
+  }
+
+  exact = learn(settings, cycle([[9.0, 10.0], [19.0, 10.0], [29.0, 10.0], [39.0, 10.0]], 400))
+  expect_overall_error(learn(settings, points), exact, 0.365)
 }
