@@ -1,6 +1,6 @@
 import random
 import responsecurve { Axis, Curve, InvalidCurve, Learner, Settings, Tally, compare }
-import ./helpers { learn, settings_for }
+import ./helpers { learn, pump_settings, settings_for }
 
 fn random_points(seed: u64) -> List<List<F64>> {
   var rng = random.new(seed)
@@ -66,6 +66,19 @@ test "a damaged curve is refused" {
 
   expect saved_curve().contains(good)
   expect Curve.from_json(saved_curve().replace(good, bad)) fails InvalidCurve { .. }
+}
+
+test "a bin whose average flow is outside the flows that it has seen is refused" {
+  settings = Settings { ..pump_settings([Axis.new("flow", [40.0, 50.0], 1.0)]), min_readings: 4 }
+  saved = learn(settings, [[41.0, 8.2], [43.0, 8.6], [45.0, 9.0], [47.0, 9.4]]).to_json()
+  (good, bad) = each(
+    (`"means":[44,`, `"means":[94,`),
+    (`"means":[44,`, `"means":[48,`),
+    (`"means":[41,`, `"means":[40.5,`),
+  )
+
+  expect saved.contains(good) and Curve.from_json(saved).to_json() == saved
+  expect Curve.from_json(saved.replace(good, bad)) fails InvalidCurve { .. }
 }
 
 test "periods that are out of order are refused" {
