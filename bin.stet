@@ -67,6 +67,20 @@ pub spec fn Bin.has_mean(self, conditions: [F64]) -> Bool {
   @seen.size <= @moments.means.size and identical(conditions, @moments.means[..@seen.size])
 }
 
+// Whether each condition's average, overall and in every period, lies between values that this bin
+// has seen, give or take rounding.
+pub spec fn Bin.has_possible_averages(self) -> Bool {
+  every i, span in @seen {
+    span.could_average(@moments.means.get(i))
+      and every period in @periods.list { span.could_average(period.means.get(i)) }
+  }
+}
+
+spec fn Span.could_average(self, average: F64?) -> Bool {
+  rounding = 1e-9 * (@high - @low) + 1e-15 * max(@low.abs(), @high.abs())
+  average is some(value) and @low - rounding <= value <= @high + rounding
+}
+
 // Whether each condition lies between values that this bin has seen.
 pub spec fn Bin.spans(self, conditions: [F64]) -> Bool {
   conditions.size == @seen.size

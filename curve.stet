@@ -137,6 +137,10 @@ InvalidCurve is Shown {
 pub fn Curve.to_json(self) -> Text { json.encode(self) }
 
 pub fn Curve.from_json(source: [u8]) -> Curve fails InvalidCurve {
+  claim if succeeds {
+    every _, bin in result.bins { bin.has_possible_averages() }
+  }
+
   var curve = json.decode_saved<Curve>(source) catch e { fail InvalidCurve { reason: "{e}" } }
   for address, bin in curve.bins {
     if not bin.is_sound(curve.settings.axes, address, curve.tally.binned) {

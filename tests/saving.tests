@@ -81,6 +81,45 @@ test "a bin whose average flow is outside the flows that it has seen is refused"
   expect Curve.from_json(saved.replace(good, bad)) fails InvalidCurve { .. }
 }
 
+// Each list of means belongs to a bin or to one of its periods. The first condition has only been
+// from 41 to 47 or from 51 to 57, and the second from 22 to 28.
+test "no average can be moved out of its range, on any axis, in any bin or period" (seed: u64) {
+  var rng = random.new(seed)
+  points: List<List<F64>> = List.filled_by(1 + rng.below(60), _ => {
+    [41.0 + 10.0 * F64(rng.below(2)) + 6.0 * rng.float(), 22.0 + 6.0 * rng.float(), rng.normal()]
+  })
+
+  saved = learn(settings_for(["flow", "head"]), points).to_json()
+  var parts: List<Text> = saved.split_text(`"means":[`).map(part => copy part)
+  at = 1 + rng.below(parts.size - 1)
+  var values: List<Text> = parts[at].split(',').map(value => copy value)
+  axis = rng.below(2)
+  outside = [[40.999999, 47.000001, 57.000001], [21.999999, 28.000001, -1e300]]
+  values[axis] = "{outside[axis][rng.below(3)]}"
+  parts[at] = values.join(",")
+  expect Curve.from_json(parts.join(`"means":[`)) fails InvalidCurve { .. }
+}
+
+test "an average that's out of its range only by rounding is accepted" {
+  saved = learn(settings_for(["flow"]), [[41.1, 1.0], [each(41.1, 43.0), 2.0]]).to_json()
+  rounded = saved.replace(`"means":[41.1,`, `"means":[41.099999999999994,`)
+  expect rounded != saved and Curve.from_json(rounded).tally.binned == 2
+}
+
+test "every save opens, however large, small or close together its conditions are" (seed: u64) {
+  var rng = random.new(seed)
+  axis = Axis.new("x", [-1e100, 1e100], tolerance: 0.0)
+  levels = List.filled_by(2, _ => [0.0, 0.1, -45.3, 1e13, 1e-320, -9e99][rng.below(6)])
+  steps = levels.map(level => [0.0, 5e-324, 0.1, level * 2e-16, level * 0.05][rng.below(5)])
+  share = rng.float().powi(3)
+  points: List<List<F64>> = List.filled_by(1 + rng.below(400), _ => {
+    List.filled_by(2, i => levels[i] + if rng.chance(share) { steps[i] } else { 0.0 }) + [1.0]
+  })
+
+  saved = learn(Settings { ..settings_for([]), axes: [axis, axis] }, points).to_json()
+  expect Curve.from_json(saved).to_json() == saved
+}
+
 test "periods that are out of order are refused" {
   swapped = saved_curve().replace(`"first":0`, `"first":X`).replace(`"first":1`, `"first":0`)
   expect Curve.from_json(swapped.replace("X", "1")) fails InvalidCurve { .. }
