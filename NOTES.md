@@ -35,5 +35,5 @@ None.
 - A mix weights each bin by its number of readings, and not by time. A bin is compared at its average conditions in that mix, and is left out if the other curve hasn't observed those.
 - A standard error is the larger of two: one from the scatter of neighboring readings, and one from the differences between periods. So with only fresh noise, it's about a tenth too large.
 - If no bin can be compared, there's no shortfall, and the share left out is 1, even for a curve with no readings.
-- A saved curve is refused if its counts, shape or ranges don't agree. It has no checksum, so a changed digit in a statistic isn't noticed.
+- A saved curve is refused if its counts, shape or ranges don't agree, or if a bin's average for a condition, overall or in a period, is outside the range that the bin has seen. For rounding, it may be outside by 1e-9 of that range plus 1e-15 of its size. A save has no checksum, so any other changed digit in a statistic isn't noticed.
 - A resumed learner waits for the machine to settle, as a new one does.

@@ -142,6 +142,7 @@ pub fn Bin.pulls(self, conditions: [F64], period_length: Int) -> Pulls {
 // give some weighted averages of those readings, which are sure to lie among them.
 pub fn Bin.supply_outline(edit self) {
   claim @count() == (old self).count()
+  claim if (old self).has_possible_averages() { @has_possible_averages() }
 
   if @seen.size < 2 or not @outline.points.is_empty() { return }
 
@@ -158,12 +159,26 @@ pub fn Bin.supply_outline(edit self) {
 
 // Whether a saved bin is complete, and has only seen conditions that belong at its address.
 pub fn Bin.is_sound(self, axes: [Axis], address: Address, binned: Int) -> Bool {
+  claim if result { @has_possible_averages() }
+
   @seen.size == axes.size
     and @moments.is_sound(axes.size + 1)
     and @periods.is_sound(axes.size + 1, @count(), binned)
     and @seen.all(span => span.low <= span.high)
     and locate(axes, @seen.map(span => span.low)) == address
     and locate(axes, @seen.map(span => span.high)) == address
+    and are_within_rounding(@moments.means, @seen)
+    and @periods.list.all(period => are_within_rounding(period.means, @seen))
     and @outline.points.size % axes.size == 0
     and @outline.points.chunks(axes.size).all(point => @is_within_spans(point))
+}
+
+// Whether each average condition is within its span, or outside it by no more than rounding.
+fn are_within_rounding(means: [F64], spans: [Span]) -> Bool {
+  for i, span in spans {
+    rounding = 1e-9 * (span.high - span.low) + 1e-15 * max(span.low.abs(), span.high.abs())
+    if not (span.low - rounding <= means[i] <= span.high + rounding) { return false }
+  }
+
+  true
 }
