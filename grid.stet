@@ -10,13 +10,15 @@ const negligible_share = 1e-6
 
 // One operating condition, such as flow or wind speed. A bin includes its lower edge, and the last
 // one includes its upper edge too. The tolerance is how far the condition may wander, from lowest
-// to highest, and still be steady.
+// to highest, and still be steady. The noise is the standard deviation of its sensor's error on one
+// reading.
 pub type Axis {
   pub readonly name: Text,
   pub readonly edges: List<F64>,
   pub readonly tolerance: F64,
+  pub readonly noise: F64 = 0.0,
 }
-  claim @edges.size >= 2 and axis_problem(@edges, @tolerance) is none
+  claim @edges.size >= 2 and axis_problem(@edges, @tolerance, @noise) is none
 
 Axis is Equal
 pub Axis is Json
@@ -26,6 +28,7 @@ pub table AxisProblem | message: Str {
   edge_too_large      | "needs edges that are numbers from -1e100 to 1e100"
   edges_out_of_order  | "needs each edge to be above the one before"
   negative_tolerance  | "needs a tolerance of 0 or more"
+  invalid_noise       | "needs a noise that's finite, and 0 or more"
 }
 
 pub data InvalidAxis { name: Text, problem: AxisProblem }
@@ -35,14 +38,21 @@ InvalidAxis is Shown {
 }
 
 // Makes an axis whose bins lie between these edges, so they can differ in width.
-pub fn Axis.new(name: Str, edges: [F64], tolerance: F64) -> Axis fails InvalidAxis {
-  if axis_problem(edges, tolerance) is some(problem) { fail InvalidAxis { name, problem } }
-  Axis { name, edges: copy edges, tolerance }
+pub fn Axis.new(name: Str, edges: [F64], tolerance: F64, noise: F64 = 0.0) -> Axis
+    fails InvalidAxis {
+  if axis_problem(edges, tolerance, noise) is some(problem) { fail InvalidAxis { name, problem } }
+  Axis { name, edges: copy edges, tolerance, noise }
 }
 
 // Makes an axis that divides low to high into bins of equal width.
-pub fn Axis.even(name: Str, low: F64, high: F64, bins: Int, tolerance: F64) -> Axis
-    fails InvalidAxis {
+pub fn Axis.even(
+  name: Str,
+  low: F64,
+  high: F64,
+  bins: Int,
+  tolerance: F64,
+  noise: F64 = 0.0,
+) -> Axis fails InvalidAxis {
   if bins < 1 { fail InvalidAxis { name, problem: :no_bins } }
 
   // The ends aren't calculated, since rounding could leave one just outside the axis.
@@ -58,7 +68,7 @@ pub fn Axis.even(name: Str, low: F64, high: F64, bins: Int, tolerance: F64) -> A
   }
 
   edges.push(high)
-  Axis.new(name, edges, tolerance)
+  Axis.new(name, edges, tolerance, noise)
 }
 
 // Keeps as many decimal places as `magnitude` has in 14 digits. It's none if there's no such place,
@@ -75,6 +85,7 @@ internal spec fn Axis.agrees_with(self, other: Axis) -> Bool {
   self == other
     or (@name == other.name
       and @tolerance == other.tolerance
+      and @noise == other.noise
       and @edges.size == other.edges.size
       and every i in 1..@edges.size {
         @edges[i - 1].is_near(other.edges[i - 1], 1e-6 * (@edges[i] - @edges[i - 1]))
@@ -88,7 +99,7 @@ internal fn Axis.matches(self, other: Axis) -> Bool {
   claim result == @agrees_with(other)
 
   if self == other { return true }
-  if @name != other.name or @tolerance != other.tolerance { return false }
+  if @name != other.name or @tolerance != other.tolerance or @noise != other.noise { return false }
   if @edges.size != other.edges.size { return false }
   for i in 1..@edges.size {
     error = negligible_share * (@edges[i] - @edges[i - 1])
@@ -99,14 +110,15 @@ internal fn Axis.matches(self, other: Axis) -> Bool {
   true
 }
 
-fn axis_problem(edges: [F64], tolerance: F64) -> AxisProblem? {
+fn axis_problem(edges: [F64], tolerance: F64, noise: F64) -> AxisProblem? {
   if edges.size < 2 { return :no_bins }
   if not edges.all(edge => edge.abs() <= max_magnitude) { return :edge_too_large }
   for i in 1..edges.size {
     if not (edges[i - 1] < edges[i]) { return :edges_out_of_order }
   }
 
-  if tolerance >= 0.0 { none } else { :negative_tolerance }
+  if not (tolerance >= 0.0) { return :negative_tolerance }
+  if noise >= 0.0 and noise.is_finite() { none } else { :invalid_noise }
 }
 
 pub fn Axis.bin_count(self) -> Int { @edges.size - 1 }

@@ -37,6 +37,19 @@ test "an axis that makes no sense is refused" {
   }
 }
 
+test "an axis has the noise that it's given, or else 0" {
+  expect Axis.new("x", [0.0, 1.0], 1.0).noise == 0.0
+    and Axis.even("x", 0.0, 1.0, 2, 1.0).noise == 0.0
+  expect Axis.new("x", [0.0, 1.0], 1.0, noise: 0.25).noise == 0.25
+  expect Axis.even("x", 0.0, 1.0, 2, 1.0, noise: 0.25).noise == 0.25
+}
+
+test "a noise that's negative or isn't finite is refused" {
+  noise = each(-0.1, F64.nan(), F64.infinity(), -F64.infinity())
+  expect Axis.new("x", [0.0, 1.0], 1.0, noise) fails InvalidAxis { problem: :invalid_noise, .. }
+  expect Axis.even("x", 0.0, 1.0, 2, 1.0, noise) fails InvalidAxis { problem: :invalid_noise, .. }
+}
+
 expect "{InvalidAxis { name: "flow", problem: :no_bins }}" == "the axis flow needs at least one bin"
 
 test "every even edge is the exact decimal, at any level and in any unit" (

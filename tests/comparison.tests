@@ -157,6 +157,7 @@ test "nor are curves whose axes differ by more than rounding" {
     [Axis.new("x", each([1e-5, 1.0, 1e9], [0.0, 1.00001, 1e9], [0.0, 1.0, 1.00001e9]), 1.0)][..],
     [Axis.new("x", [0.0, 1.0], 1.0)][..],
     [Axis.new("x", axis.edges, 2.0)][..],
+    [Axis.new("x", axis.edges, 1.0, noise: 0.25)][..],
     [axis, axis][..],
   ] {
     (one, other) = (learn(settings, []), learn(Settings { ..settings, axes }, []))
@@ -171,6 +172,7 @@ test "every axis has to agree, wherever it is in the list" {
     Axis.new("temperature", head.edges, 1.0),
     Axis.new("head", [0.0, 11.0, 20.0], 1.0),
     Axis.new("head", head.edges, 2.0),
+    Axis.new("head", head.edges, 1.0, noise: 0.25),
   )
 
   size = each(2, 3)

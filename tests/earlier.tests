@@ -1,8 +1,8 @@
 // The first two curves were saved before bins had outlines. In each, the conditions took turns to
 // step through 0, 3, 6 and 9 while any other stayed at 0, and the output was their sum.
 
-import responsecurve { Curve, Learner, Tally, compare }
-import ./helpers { estimate_at }
+import responsecurve { Axis, Curve, Learner, Tally, compare }
+import ./helpers { cycle, estimate_at, learn, pump_settings }
 
 const one_axis: [u8] = embed "earlier/one_axis.json"
 const two_axes: [u8] = embed "earlier/two_axes.json"
@@ -47,4 +47,15 @@ test "a curve without periods answers as it did, and can go on learning" {
   for _ in 0..40 { _ = learner.add(Moment.epoch(), [5.0, 5.0], 10.0) }
   later = Curve.from_json(learner.curve.to_json())
   expect compare(curve, later).shortfall is some(shortfall) and shortfall.amount == 0.0
+}
+
+// This one was saved before axes had a noise. Its flow was 44.75 and 45.25 by turns, for an output
+// of 9.
+const no_noise: [u8] = embed "earlier/no_noise.json"
+
+test "a curve that was saved without a noise has 0, and is compared with one that states none" {
+  curve = Curve.from_json(no_noise)
+  expect curve.settings.axes[0].noise == 0.0 and estimate_at(curve, [44.9]).output == 9.0
+  later = learn(pump_settings([Axis.new("flow", [40.0, 50.0], 1.0)]), cycle([[45.0, 9.5]], 30))
+  expect compare(curve, later).shortfall is some(shortfall) and shortfall.amount == 0.5
 }

@@ -22,6 +22,11 @@ test "an infinite tolerance is saved" {
   expect Curve.from_json(learn(settings, []).to_json()).settings == settings
 }
 
+test "an axis's noise is saved" {
+  settings = pump_settings([Axis.new("flow", [40.0, 50.0], 1.0, noise: 0.25)])
+  expect Curve.from_json(learn(settings, []).to_json()).settings.axes[0].noise == 0.25
+}
+
 test "saving and resuming halfway loses nothing" (seed: u64) {
   settings = settings_for(["flow", "head"])
   points = random_points(seed)
@@ -47,6 +52,8 @@ test "a damaged curve is refused" {
     (`"binned":2`, `"binned":3`),
     (`"min_readings":4`, `"min_readings":1`),
     (`[0,10,20`, `[0,20,10`),
+    (`"noise":0`, `"noise":-0.1`),
+    (`"noise":0`, `"noise":"NaN"`),
     (`[[[4],`, `[[[5],`),
     (`[[[4],`, `[[[4,0],`),
     (`"high":43`, `"high":53`),
