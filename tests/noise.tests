@@ -1,6 +1,6 @@
 import math
 import random
-import responsecurve { Axis, Comparison, Curve, compare }
+import responsecurve { Axis, Comparison, Curve, Mix, compare }
 import ./helpers { learn, pump_settings }
 
 // Each condition has a sensor with this much noise, and adds this slope times itself to the draw.
@@ -31,4 +31,69 @@ test "a noisy flow meter doesn't make a healthy pump look worn" {
   var rng = random.new(1)
   baseline = flow_only.watch([[45.0]], 2000, edit rng)
   expect not shows_change(compare(baseline, flow_only.watch([[45.5]], 2000, edit rng)))
+}
+
+// In 100 trials, a healthy pump seldom seems to have changed, under either mix. A pump that's worn
+// by 0.18 kW nearly always does if it runs as the baseline did. If it stays at just one of the
+// baseline's set points, it may be left out, but it never seems healthy.
+fn expect_only_real_wear(
+  pump: Pump,
+  before: [List<F64>],
+  after: [List<F64>],
+  later_readings: Size = 600,
+) {
+  var rng = random.new(1), false_alarms = [0, 0], found = 0
+  for _ in 0..100 {
+    baseline = pump.watch(before, 2000, edit rng)
+    healthy = pump.watch(after, later_readings, edit rng)
+    for i, mix in Mix.all {
+      if shows_change(compare(baseline, healthy, mix)) { false_alarms[i] += 1 }
+    }
+
+    worn = Pump { ..pump, wear: 0.18 }
+    if shows_change(compare(baseline, worn.watch(before, 600, edit rng))) { found += 1 }
+    at_one = compare(baseline, worn.watch(before[..1], 600, edit rng))
+    expect at_one.shortfall is none or shows_change(at_one)
+  }
+
+  expect false_alarms.all(count => count <= 10)
+  expect found >= 95
+}
+
+test "no move within a bin looks like wear, however far apart the baseline's set points were" {
+  gap = each(0.0, 0.4, 0.8, 1.0, 2.0, 6.0)
+  move = each(-0.5, 0.0, 0.3)
+  expect_only_real_wear(flow_only, [[42.0], [42.0 + gap]], [[42.0 + move]])
+}
+
+test "nor does the same move in many bins" {
+  before: List<List<F64>> = List.filled_by(20, i => [10.0 * F64(i / 2) + [4.0, 6.0][i % 2]])
+  expect_only_real_wear(flow_only, before, before.filter(point => point[0] % 10.0 == 6.0))
+}
+
+// Its average flow is uncertain, and its outputs have no scatter to show it.
+test "nor does a short visit to one set point" {
+  expect_only_real_wear(flow_only, [[42.0], [48.0]], [[45.0]], later_readings: 30)
+}
+
+// Across their trend, all of the baseline's spread is noise.
+test "nor does a move along or across the trend of conditions that moved together" {
+  pump = Pump {
+    noises: each([0.25, 0.25], [0.25, 0.05], [0.25, 0.0]),
+    slopes: each([0.2, 0.0], [0.0, 0.2], [0.1, 0.1]),
+  }
+
+  after: List<F64> = each([46.0, 26.0], [45.4, 25.0])
+  expect_only_real_wear(pump, [[43.0, 23.0], [45.0, 25.0], [47.0, 27.0]], [after])
+}
+
+test "nor does a move in one condition, if another hardly varied but did so in step with it" {
+  pump = Pump { noises: [0.25, 0.0], slopes: [0.2, 0.0] }
+  expect_only_real_wear(pump, [[45.0, 25.0], [44.6, 22.0], [45.4, 28.0]], [[45.0, 27.5]])
+}
+
+test "nor does a move among conditions that varied separately, whichever way their slopes go" {
+  pump = Pump { noises: [each(0.0, 0.25), 0.25], slopes: [0.2, each(0.2, -0.2)] }
+  corners: List<List<F64>> = [[44.0, 24.0], [44.0, 26.0], [46.0, 24.0], [46.0, 26.0]]
+  expect_only_real_wear(pump, corners, [corners[each(0, 1)]])
 }
