@@ -32,6 +32,7 @@ None.
 - A combination may lie outside the readings by a millionth of each condition's observed range, so that rounding doesn't refuse readings that lie along a line.
 - A bin's outline is thinned whenever it passes 48 readings for each axis, to at most 16 for each. So a learner can stop answering at a bin's rim where it answered before. A bin's own average conditions always count as observed.
 - An axis's noise is 0 unless it's stated, as it is in a curve that was saved before axes had one. One that's negative or isn't finite makes the axis invalid.
+- If a noisy condition's standard deviation among a bin's readings is at most twice its noise, the bin has seen one set point. It then answers only within a quarter of the noise of its average for that condition. Elsewhere it's `not_observed`, or `different_conditions` in a comparison. That standard deviation divides by the number of readings, and may be over by 1e-9 of the noise, for rounding.
 - Curves are compared only if all their settings are equal, noise included, except that edges may differ by a millionth of a bin's width.
 - A mix weights each bin by its number of readings, and not by time. A bin is compared at its average conditions in that mix, and is left out if the other curve hasn't observed those.
 - A standard error is the larger of two: one from the scatter of neighboring readings, and one from the differences between periods. So with only fresh noise, it's about a tenth too large.

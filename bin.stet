@@ -5,6 +5,7 @@ import ./blend { is_blend }
 import ./fit { Estimate, Fit }
 import ./grid { Address, Axis, locate }
 import ./moments { Moments }
+import ./noise
 import ./outline { Outline }
 import ./periods { Periods, Pulls }
 
@@ -111,7 +112,17 @@ pub fn Bin.surrounds(self, conditions: [F64]) -> Bool {
   @seen.size <= 1 or @outline.surrounds(@moments.means[..@seen.size], conditions)
 }
 
-// Returns the typical output, or none if that would mean going beyond the readings.
+// Whether a noisy condition has had only one set point here, and these conditions are away from it.
+pub fn Bin.is_off_set_point(self, axes: [Axis], conditions: [F64]) -> Bool {
+  for i, axis in axes {
+    if noise.is_off_set_point(@moments, i, axis.noise, conditions[i]) { return true }
+  }
+
+  false
+}
+
+// Returns the typical output, or none if that would mean going beyond the readings. It takes the
+// conditions to have been measured exactly.
 pub fn Bin.estimate(self, conditions: [F64]) -> Estimate? {
   require conditions.size == @seen.size, @count() >= conditions.size + 2
 

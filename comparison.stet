@@ -170,6 +170,11 @@ fn compare_bin(baseline: Curve, later: Curve, address: Address, mix: Mix) -> Ver
   after = later.usable_bin(address) else return :left_out(:thin_later)
   chosen = if mix == :later { after } else { before }
   conditions = chosen.mean_conditions()
+  other = if mix == :later { before } else { after }
+  if other.is_off_set_point(baseline.settings.axes, conditions) {
+    return :left_out(:different_conditions)
+  }
+
   expected = before.estimate(conditions) else return :left_out(:different_conditions)
   actual = after.estimate(conditions) else return :left_out(:different_conditions)
   :compared(ComparedBin {

@@ -61,6 +61,7 @@ pub fn Curve.expected(self, conditions: [F64]) -> Expectation fails WrongConditi
       and bin.count() >= @settings.min_readings
       and bin.spans(conditions)
       and bin.surrounds(conditions)
+      and not bin.is_off_set_point(@settings.axes, conditions)
   }
 
   claim if succeeds and locate(@settings.axes, conditions) is some(address) {
@@ -71,6 +72,7 @@ pub fn Curve.expected(self, conditions: [F64]) -> Expectation fails WrongConditi
   @check_condition_count(conditions)
   address = locate(@settings.axes, conditions) else return :out_of_range
   bin = @usable_bin(address) else return :too_few_readings
+  if bin.is_off_set_point(@settings.axes, conditions) { return :not_observed }
   estimate = bin.estimate(conditions) else return :not_observed
   :known(estimate)
 }

@@ -30,6 +30,11 @@ pub fn Moments.add(edit self, point: [F64]) {
   for i, edit value in @latest { value = point[i] }
 }
 
+// The standard deviation of one variable among the points.
+pub fn Moments.standard_deviation(self, variable: Int) -> F64 {
+  (@deviations.at(variable, variable) / F64(@count)).sqrt()
+}
+
 // Returns the mean of the points if each is weighted by how far one of its variables is from `end`,
 // which they all have to be on one side of. It's none if rounding could spoil that.
 pub fn Moments.mean_away_from(self, variable: Int, end: F64) -> List<F64>? {

@@ -1,7 +1,7 @@
 import math
 import random
-import responsecurve { Axis, Comparison, Curve, Mix, compare }
-import ./helpers { learn, pump_settings }
+import responsecurve { Axis, Comparison, Curve, Mix, Shortfall, compare }
+import ./helpers { cycle, estimate_at, learn, pump_settings }
 
 // Each condition has a sensor with this much noise, and adds this slope times itself to the draw.
 data Pump { noises: List<F64>, slopes: List<F64>, wear: F64 = 0.0 }
@@ -96,4 +96,73 @@ test "nor does a move among conditions that varied separately, whichever way the
   pump = Pump { noises: [each(0.0, 0.25), 0.25], slopes: [0.2, each(0.2, -0.2)] }
   corners: List<List<F64>> = [[44.0, 24.0], [44.0, 26.0], [46.0, 24.0], [46.0, 26.0]]
   expect_only_real_wear(pump, corners, [corners[each(0, 1)]])
+}
+
+// Learns from these points by turns, with one bin of flow from 40 to 50.
+fn learn_flows(noise: F64, points: [List<F64>], count: Size) -> Curve {
+  learn(pump_settings([Axis.new("flow", [40.0, 50.0], 1.0, noise)]), cycle(points, count))
+}
+
+fn at_45(noise: F64, output: F64 = 9.0) -> Curve {
+  learn_flows(noise, [[44.75, output], [45.25, output]], 100)
+}
+
+test "a bin that has seen one set point answers only within a quarter of the noise" {
+  noise = each(0.25, 0.0)
+  for curve in [at_45(noise), Curve.from_json(at_45(noise).to_json())] {
+    for flow in [45.0, 45.06, 44.9375, 45.0625] { expect estimate_at(curve, [flow]).output == 9.0 }
+    for flow in [45.07, 44.9] {
+      if noise == 0.0 {
+        expect estimate_at(curve, [flow]).output == 9.0
+      } else {
+        expect curve.expected([flow]) is :not_observed
+      }
+    }
+  }
+}
+
+test "a spread of up to twice the noise is one set point" {
+  (low, high, noise) = each((44.5, 45.5, 0.25), (44.8, 45.2, 0.1))
+  points: List<List<F64>> = [[low, 9.0], [high, 9.0]]
+  expect learn_flows(noise, points, 30).expected([45.1]) is :not_observed
+  expect learn_flows(noise * 0.9999, points, 30).expected([45.1]) is :known(_)
+}
+
+test "a set point isn't extended beyond the readings" {
+  curve = learn_flows(0.25, [[45.0, 9.0]], 30)
+  expect curve.expected([45.0]) is :known(_) and curve.expected([45.01]) is :not_observed
+}
+
+test "each condition has its own noise and set point" {
+  axes = [Axis.new("head", [20.0, 30.0], 1.0, 0.5), Axis.new("flow", [40.0, 50.0], 1.0, 0.25)]
+  points: List<List<F64>> = [
+    [22.0, 44.75, 9.0],
+    [22.0, 45.25, 9.0],
+    [28.0, 44.75, 9.0],
+    [28.0, 45.25, 9.0],
+  ]
+  curve = learn(pump_settings(axes), cycle(points, 100))
+  expect curve.expected([27.0, 45.06]) is :known(_)
+  expect curve.expected([each(25.0, 27.0), 45.07]) is :not_observed
+}
+
+fn shortfall_of(comparison: Comparison) -> Shortfall {
+  comparison.shortfall else panic("nothing was compared")
+}
+
+test "a move to another set point is left out of a comparison" {
+  moved: List<List<F64>> = [[44.55, 8.96], [45.05, 8.96]]
+  mix = each(Mix.all)
+  comparison = compare(at_45(0.25), learn_flows(0.25, moved, 100), mix)
+  expect comparison.shortfall is none
+  expect comparison.left_out.map(bin => bin.reason) == [:different_conditions]
+  expect comparison.baseline.share_left_out() == 1.0 and comparison.later.share_left_out() == 1.0
+  expect shortfall_of(compare(at_45(0.0), learn_flows(0.0, moved, 100), mix)).amount
+    .is_near(-0.04, 1e-9)
+}
+
+test "wear at the same set point still shows" {
+  comparison = compare(at_45(0.25), at_45(0.25, output: 9.18), each(Mix.all))
+  expect shortfall_of(comparison).amount.is_near(0.18, 1e-9) and shows_change(comparison)
+  expect comparison.left_out.is_empty()
 }
