@@ -5,7 +5,7 @@ import ./blend { is_blend }
 import ./fit { Estimate, Fit }
 import ./grid { Address, Axis, locate }
 import ./moments { Moments }
-import ./noise
+import ./noise { Blur }
 import ./outline { Outline }
 import ./periods { Periods, Pulls }
 
@@ -141,6 +141,11 @@ pub fn Bin.estimate(self, conditions: [F64]) -> Estimate? {
   estimate = fit.estimate(conditions)
   pulls = @periods.pulls(@periods.length(), @count(), point => fit.pull_of(point, conditions))
   Estimate { ..estimate, standard_error: max(estimate.standard_error, pulls.standard_error()) }
+}
+
+// Returns what each sensor's noise does to the estimate for these conditions.
+pub fn Bin.blurs(self, axes: [Axis], conditions: [F64]) -> List<Blur> {
+  noise.blurs_at(@moments, axes, conditions)
 }
 
 // Returns how far each period of this length moved the estimate for these conditions.

@@ -2,8 +2,8 @@
 
 import math
 import ./curve { Curve, Tally }
-import ./fit { Estimate }
 import ./grid { Address, Region, region_at }
+import ./noise { Errors }
 import ./periods { Pulls, period_length }
 import ./settings { Direction }
 
@@ -96,7 +96,7 @@ pub fn compare(baseline: Curve, later: Curve, mix: Mix) -> Comparison fails Diff
 
   if not baseline.settings.matches(later.settings) { fail DifferentSettings {} }
 
-  var compared = List<ComparedBin>(), left_out = List<LeftOutBin>()
+  var compared = List<ComparedBin>(), errors = List<Errors>(), left_out = List<LeftOutBin>()
   addresses = addresses_in_either(baseline, later)
   for done, address in addresses {
     invariant every entry in compared {
@@ -119,7 +119,10 @@ pub fn compare(baseline: Curve, later: Curve, mix: Mix) -> Comparison fails Diff
       == addresses[..done].sum(each => later.readings_in(each))
 
     match compare_bin(baseline, later, address, mix) {
-      :compared(entry) => compared.push(entry)
+      :compared(entry, its_errors) => {
+        compared.push(entry)
+        errors.push(its_errors)
+      }
       :left_out(reason) =>
         left_out.push(LeftOutBin { region: region_at(baseline.settings.axes, address), reason })
     }
@@ -128,7 +131,7 @@ pub fn compare(baseline: Curve, later: Curve, mix: Mix) -> Comparison fails Diff
   proof covers_every_reading(addresses, baseline)
   proof covers_every_reading(addresses, later)
   Comparison {
-    shortfall: overall_shortfall(compared, baseline, later),
+    shortfall: overall_shortfall(compared, errors, baseline, later),
     baseline: coverage_of(baseline, compared),
     later: coverage_of(later, compared),
     compared,
@@ -145,18 +148,18 @@ fn addresses_in_either(baseline: Curve, later: Curve) -> List<Address> {
   Set.of(baseline.bins.keys() + later.bins.keys()).keys().sorted()
 }
 
-type Verdict = compared(ComparedBin) | left_out(Exclusion)
+type Verdict = compared(ComparedBin, Errors) | left_out(Exclusion)
 
 fn compare_bin(baseline: Curve, later: Curve, address: Address, mix: Mix) -> Verdict {
-  claim if result is :compared(entry) {
+  claim if result is :compared(entry, _) {
     entry.region.address == address and is_supported(entry, baseline) and is_supported(entry, later)
   }
 
-  claim if result is :compared(entry) { is_measured(entry, baseline, later, mix) }
+  claim if result is :compared(entry, _) { is_measured(entry, baseline, later, mix) }
   claim if result is :left_out(reason) { is_justified(reason, address, baseline, later) }
 
   // Each output is its own curve's estimate, under the conditions that are reported.
-  claim if result is :compared(entry) {
+  claim if result is :compared(entry, _) {
     baseline.bins.get(address)?.estimate(entry.conditions) is some(expected)
       and later.bins.get(address)?.estimate(entry.conditions) is some(actual)
       and identical(entry.shortfall.expected, expected.output)
@@ -171,48 +174,60 @@ fn compare_bin(baseline: Curve, later: Curve, address: Address, mix: Mix) -> Ver
   chosen = if mix == :later { after } else { before }
   conditions = chosen.mean_conditions()
   other = if mix == :later { before } else { after }
-  if other.is_off_set_point(baseline.settings.axes, conditions) {
-    return :left_out(:different_conditions)
-  }
+  axes = baseline.settings.axes
+  if other.is_off_set_point(axes, conditions) { return :left_out(:different_conditions) }
 
   expected = before.estimate(conditions) else return :left_out(:different_conditions)
   actual = after.estimate(conditions) else return :left_out(:different_conditions)
-  :compared(ComparedBin {
-    region: region_at(baseline.settings.axes, address),
+  var errors = Errors { random: expected.standard_error.hypot(actual.standard_error) }
+  errors.add_blurs(before.blurs(axes, conditions), after.blurs(axes, conditions))
+  entry = ComparedBin {
+    region: region_at(axes, address),
     conditions,
     weight: chosen.count(),
-    shortfall: shortfall_between(expected, actual, baseline.settings.output.better),
-  })
-}
-
-fn shortfall_between(expected: Estimate, actual: Estimate, better: Direction) -> Shortfall {
-  amount = match better {
-    :higher => expected.output - actual.output
-    :lower => actual.output - expected.output
+    shortfall: shortfall_between(
+      expected.output, actual.output, errors, baseline.settings.output.better,
+    ),
   }
 
-  standard_error = expected.standard_error.hypot(actual.standard_error)
-  Shortfall { expected: expected.output, actual: actual.output, amount, standard_error }
+  :compared(entry, errors)
 }
 
-// The weighted mean of the bins.
-fn overall_shortfall(bins: [ComparedBin], baseline: Curve, later: Curve) -> Shortfall? {
+fn shortfall_between(expected: F64, actual: F64, errors: Errors, better: Direction) -> Shortfall {
+  amount = match better {
+    :higher => expected - actual
+    :lower => actual - expected
+  }
+
+  Shortfall { expected, actual, amount, standard_error: errors.standard_error() }
+}
+
+// The weighted mean of the bins, each of which has its entry in `errors`.
+fn overall_shortfall(
+  bins: [ComparedBin],
+  errors: [Errors],
+  baseline: Curve,
+  later: Curve,
+) -> Shortfall? {
   if bins.is_empty() { return none }
   total = math.sum_of(bins, bin => F64(bin.weight))
   var sum = Shortfall { expected: 0.0, actual: 0.0, amount: 0.0, standard_error: 0.0 }
-  for bin in bins {
+  var overall = Errors {}
+  for i, bin in bins {
     share = F64(bin.weight) / total
     sum.expected += share * bin.shortfall.expected
     sum.actual += share * bin.shortfall.actual
     sum.amount += share * bin.shortfall.amount
-    sum.standard_error = sum.standard_error.hypot(share * bin.shortfall.standard_error)
+    overall.random = overall.random.hypot(share * errors[i].random)
+    overall.flattening += share * errors[i].flattening
   }
 
   // That takes the bins to err independently, but those that are visited in turn may err together.
   shared = pulls_on(baseline, bins, total)
     .standard_error()
     .hypot(pulls_on(later, bins, total).standard_error())
-  Shortfall { ..sum, standard_error: max(sum.standard_error, shared) }
+  overall.random = max(overall.random, shared)
+  Shortfall { ..sum, standard_error: overall.standard_error() }
 }
 
 // How far each of a curve's periods moved its output, over all of these bins.

@@ -4,6 +4,7 @@ import json { Json }
 import ./bin { Bin }
 import ./fit { Estimate }
 import ./grid { Address, Region, all_addresses, is_on_grid, locate, region_at }
+import ./noise { widen }
 import ./settings { Settings }
 
 pub type Outcome = binned | unsteady | out_of_range
@@ -74,7 +75,7 @@ pub fn Curve.expected(self, conditions: [F64]) -> Expectation fails WrongConditi
   bin = @usable_bin(address) else return :too_few_readings
   if bin.is_off_set_point(@settings.axes, conditions) { return :not_observed }
   estimate = bin.estimate(conditions) else return :not_observed
-  :known(estimate)
+  :known(widen(estimate, bin.blurs(@settings.axes, conditions)))
 }
 
 // A bin that has `readings` steady readings, and can't be used until it has `missing` more.

@@ -66,6 +66,29 @@ fn unexplained_part(moments: Moments, variable: Int, earlier: [Component]) -> Co
   Component { weights, squares }
 }
 
+// The part of one condition that some others don't explain. `spread` is its standard deviation
+// among the readings, `slope` is how the output follows it, and `distance` is how far a query is
+// from its mean.
+pub data OwnPart { spread: F64, slope: F64, distance: F64 }
+
+// It's none if that part never varied.
+pub fn own_part(moments: Moments, condition: Int, others: [Int], query: [F64]) -> OwnPart? {
+  var components = List<Component>()
+  for other in others {
+    component = unexplained_part(moments, other, components)
+    if component.squares > rounding_floor(moments, other) { components.push(component) }
+  }
+
+  part = unexplained_part(moments, condition, components)
+  if part.squares <= rounding_floor(moments, condition) { return none }
+  residual = unexplained_part(moments, moments.means.size - 1, [part])
+  OwnPart {
+    spread: (part.squares / F64(moments.count)).sqrt(),
+    slope: -residual.weights[condition],
+    distance: part.value_at(query, moments.means),
+  }
+}
+
 // It takes two more readings than there are conditions to be sure of having some scatter to
 // measure.
 pub fn Fit.estimate(self, conditions: [F64]) -> Estimate {
@@ -126,7 +149,11 @@ fn Fit.leverage(self, components: [Component], conditions: [F64]) -> F64 {
 
 // A component's value at a point. If that's only conditions, the output is taken to be the mean.
 fn Fit.value_of(self, component: Component, point: [F64]) -> F64 {
+  component.value_at(point, @moments.means)
+}
+
+fn Component.value_at(self, point: [F64], means: [F64]) -> F64 {
   var sum = 0.0
-  for i, x in point { sum += component.weights[i] * (x - @moments.means[i]) }
+  for i, x in point { sum += @weights[i] * (x - means[i]) }
   sum
 }

@@ -3,6 +3,9 @@
 // Noise spreads a bin's conditions without moving its output. So the bin seems to have seen more
 // than it has, and its slopes come out too flat.
 
+import math
+import ./fit { Estimate, OwnPart, own_part }
+import ./grid { Axis }
 import ./moments { Moments }
 
 // A condition whose standard deviation is at most this many times its noise has had one set point.
@@ -11,6 +14,9 @@ const max_set_point_spread = 2.0 + 1e-9
 
 // A move of up to this share of the noise is too small to tell from none.
 const max_unseen_move = 0.25
+
+// A slope that seems flattened by more than this is mostly chance, which correcting would magnify.
+const max_flattening = 0.75
 
 // Whether the condition's spread among the readings could be just its noise.
 fn has_one_set_point(moments: Moments, condition: Int, noise: F64) -> Bool {
@@ -22,4 +28,75 @@ pub fn is_off_set_point(moments: Moments, condition: Int, noise: F64, value: F64
   noise > 0.0
     and has_one_set_point(moments, condition, noise)
     and (value - moments.means[condition]).abs() > max_unseen_move * noise
+}
+
+// What one sensor's noise does to a bin's estimate, at some conditions.
+// - `slope` is how steep the output may really be, along that condition.
+// - `offset` is the sensor's average error in the readings that seemed to be there. Those that
+//   seemed high mostly were less so. More readings don't shrink it.
+// - `jitter` is the standard error of the bin's average condition, less what its scatter shows.
+pub data Blur { slope: F64, offset: F64, jitter: F64 }
+
+// Returns a blur for each axis that has noise.
+pub fn blurs_at(moments: Moments, axes: [Axis], conditions: [F64]) -> List<Blur> {
+  var blurs = List<Blur>()
+  for i, axis in axes {
+    if axis.noise > 0.0 { blurs.push(blur_of(moments, axes, i, conditions)) }
+  }
+
+  blurs
+}
+
+fn blur_of(moments: Moments, axes: [Axis], condition: Int, conditions: [F64]) -> Blur {
+  noise = axes[condition].noise
+  error_of_mean = noise / F64(moments.count).sqrt()
+  alone = own_part(moments, condition, [], conditions)
+    else return Blur { slope: 0.0, offset: 0.0, jitter: error_of_mean }
+
+  // A slope is fitted to the part of its condition that the others don't explain, and all of the
+  // noise is in that part. If there's none, the others are copies, and have the same noise.
+  all = List.filled_by(axes.size, i => i)
+  own = own_part(moments, condition, all.filter(i => i != condition), conditions) else alone
+  share = noise_share(own, noise)
+  offset = share * own.distance.abs()
+  slope = if all.all(i => has_one_set_point(moments, i, axes[i].noise)) {
+    0.0  // The machine never moved, so its slopes are only chance.
+  } else if offset <= max_unseen_move * noise {
+    unflattened_slope(own, noise)
+  } else {
+    // If conditions moved together, the fit may have given this one's effect to the others.
+    max(unflattened_slope(own, noise), unflattened_slope(alone, noise))
+  }
+
+  Blur { slope, offset, jitter: share.sqrt() * error_of_mean }
+}
+
+// How much of the part's variance is noise. Its slope is too flat by the same share.
+fn noise_share(part: OwnPart, noise: F64) -> F64 { min(noise / part.spread, 1.0).powi(2) }
+
+fn unflattened_slope(part: OwnPart, noise: F64) -> F64 {
+  part.slope.abs() / (1.0 - min(noise_share(part, noise), max_flattening))
+}
+
+// Widens the standard error to cover the flattening.
+pub fn widen(estimate: Estimate, blurs: [Blur]) -> Estimate {
+  flattening = math.sum_of(blurs, blur => blur.slope * blur.offset)
+  Estimate { ..estimate, standard_error: estimate.standard_error.hypot(flattening) }
+}
+
+// How far off the difference between two estimates may be. A `random` error averages out over many
+// bins, but `flattening` may go the same way in them all.
+pub data Errors { random: F64 = 0.0, flattening: F64 = 0.0 }
+
+pub fn Errors.standard_error(self) -> F64 { @random.hypot(@flattening) }
+
+// Adds the blurs of two bins with the same axes. One that stayed at a set point can't show how
+// steep the output is, but the other may.
+pub fn Errors.add_blurs(edit self, before: [Blur], after: [Blur]) {
+  for i, one in before {
+    other = after[i]
+    slope = max(one.slope, other.slope)
+    @random = @random.hypot(slope * one.jitter.hypot(other.jitter))
+    @flattening += slope * (one.offset + other.offset)
+  }
 }

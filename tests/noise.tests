@@ -166,3 +166,35 @@ test "wear at the same set point still shows" {
   expect shortfall_of(comparison).amount.is_near(0.18, 1e-9) and shows_change(comparison)
   expect comparison.left_out.is_empty()
 }
+
+// The flow's variance is 1.0625, of which 0.0625 is noise, so the slope is 0.2 / 1.0625.
+fn at_44_and_46(noise: F64) -> Curve {
+  learn_flows(noise, [[43.75, 8.8], [44.25, 8.8], [45.75, 9.2], [46.25, 9.2]], 4000)
+}
+
+fn at_46(noise: F64, output: F64) -> Curve {
+  learn_flows(noise, [[45.75, output], [46.25, output]], 4000)
+}
+
+test "a shortfall's standard error covers a flattened slope, but not real wear" {
+  unstated = shortfall_of(compare(at_44_and_46(0.0), at_46(0.0, 9.2)))
+  expect unstated.amount.is_near(0.0118, 5e-5) and unstated.standard_error.is_near(0.0011, 5e-5)
+
+  healthy = compare(at_44_and_46(0.25), at_46(0.25, 9.2))
+  expect shortfall_of(healthy).amount == unstated.amount and not shows_change(healthy)
+  expect healthy.compared[0].shortfall == shortfall_of(healthy)
+  expect compare(at_46(0.25, 9.2), at_44_and_46(0.25), :baseline).shortfall?.standard_error
+    == shortfall_of(healthy).standard_error
+
+  worn = compare(at_44_and_46(0.25), at_46(0.25, 9.384))
+  expect shortfall_of(worn).amount.is_near(0.1958, 5e-5) and shows_change(worn)
+}
+
+test "an estimate's standard error widens by just the error that the flattening makes" {
+  flow = each(43.75, 44.5, 45.0, 46.0)
+  unstated = estimate_at(at_44_and_46(0.0), [flow])
+  stated = estimate_at(at_44_and_46(0.25), [flow])
+  error = unstated.output - 0.2 * flow
+  expect stated.output == unstated.output
+  expect stated.standard_error.is_near(unstated.standard_error.hypot(error), 1e-9)
+}
