@@ -12,6 +12,7 @@ None.
 6. A frozen baseline never changes.
 7. A bin is listed as needing data exactly when it has too few readings to be used.
 8. Curves are compared only if every axis agrees, but for the rounding of edges.
+9. Stating noise never gets me an answer that was refused without it, or a smaller standard error for an estimate.
 
 ## Other rules
 - The user says whether a higher or a lower output is better, and a positive shortfall always means worse.

@@ -166,6 +166,12 @@ fn compare_bin(baseline: Curve, later: Curve, address: Address, mix: Mix) -> Ver
       and identical(entry.shortfall.actual, actual.output)
   }
 
+  // The curve whose mix isn't used has to have been at that set point, if it has had only one.
+  claim if result is :compared(entry, _) {
+    (if mix == :later { baseline } else { later }).bins.get(address) is some(bin)
+      and not bin.is_off_set_point(baseline.settings.axes, entry.conditions)
+  }
+
   before = baseline.usable_bin(address) else return :left_out(
     if later.usable_bin(address) is none { :thin_both } else { :thin_baseline }
   )

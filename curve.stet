@@ -65,6 +65,14 @@ pub fn Curve.expected(self, conditions: [F64]) -> Expectation fails WrongConditi
       and not bin.is_off_set_point(@settings.axes, conditions)
   }
 
+  // Bin.estimate knows nothing of noise, which can only refuse its answer or make it less certain.
+  claim if succeeds and result is :known(estimate) {
+    locate(@settings.axes, conditions) is some(address)
+      and @bins.get(address)?.estimate(conditions) is some(plain)
+      and identical(estimate.output, plain.output)
+      and not (estimate.standard_error < plain.standard_error)
+  }
+
   claim if succeeds and locate(@settings.axes, conditions) is some(address) {
     result is not :out_of_range
       and (result is :too_few_readings) == (@readings_in(address) < @settings.min_readings)

@@ -78,10 +78,11 @@ fn unflattened_slope(part: OwnPart, noise: F64) -> F64 {
   part.slope.abs() / (1.0 - min(noise_share(part, noise), max_flattening))
 }
 
-// Widens the standard error to cover the flattening.
+// Widens the standard error to cover the flattening. Not even rounding may narrow it.
 pub fn widen(estimate: Estimate, blurs: [Blur]) -> Estimate {
   flattening = math.sum_of(blurs, blur => blur.slope * blur.offset)
-  Estimate { ..estimate, standard_error: estimate.standard_error.hypot(flattening) }
+  plain = estimate.standard_error
+  Estimate { ..estimate, standard_error: max(plain, plain.hypot(flattening)) }
 }
 
 // How far off the difference between two estimates may be. A `random` error averages out over many

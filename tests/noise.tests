@@ -1,6 +1,6 @@
 import math
 import random
-import responsecurve { Axis, Comparison, Curve, Mix, Shortfall, compare }
+import responsecurve { Axis, Comparison, Curve, Estimate, Mix, Settings, Shortfall, compare }
 import ./helpers { cycle, estimate_at, learn, pump_settings }
 
 // Each condition has a sensor with this much noise, and adds this slope times itself to the draw.
@@ -197,4 +197,42 @@ test "an estimate's standard error widens by just the error that the flattening 
   error = unstated.output - 0.2 * flow
   expect stated.output == unstated.output
   expect stated.standard_error.is_near(unstated.standard_error.hypot(error), 1e-9)
+}
+
+test "stating noise only refuses answers or widens them, for numbers of any size" (seed: u64) {
+  var rng = random.new(seed)
+  size = 1 + rng.below(3)
+  scales = List.filled_by(size + 1, _ => [0.0, 1e-320, 1e-153, 1.0, 1.0, 1e100][rng.below(6)])
+  noises = scales.map(scale => [0.0, 0.05 * scale, 0.3 * scale, 1e-300, 1.0, 1e308][rng.below(6)])
+  sides = List.filled_by(2, _ => {
+    List.filled_by(
+      5 + rng.below(20),
+      _ => scales.map(scale => scale * F64(rng.between(-2, 2)) / 2.0),
+    )
+  })
+
+  plain = sides.map(points => learn_anywhere(List.filled(size, 0.0), points))
+  stated = sides.map(points => learn_anywhere(noises[..size], points))
+  expect stated[0].tally == plain[0].tally
+  for point in sides[0] + sides[1] {
+    :known(wide) = stated[0].expected(point[..size]) else continue
+    narrow = estimate_at(plain[0], point[..size])
+    expect Estimate { ..wide, standard_error: narrow.standard_error } == narrow
+    expect wide.standard_error >= narrow.standard_error and wide.standard_error.is_finite()
+  }
+
+  if compare(stated[0], stated[1]).shortfall is some(wide) {
+    narrow = shortfall_of(compare(plain[0], plain[1]))
+    expect wide.amount == narrow.amount and wide.standard_error >= narrow.standard_error
+  }
+}
+
+fn learn_anywhere(noises: [F64], points: [List<F64>]) -> Curve {
+  axes = noises.map(noise => Axis.new("x", [-1e100, 1e100], 0.0, noise))
+  learn(Settings { ..pump_settings(axes), min_readings: 5 }, points)
+}
+
+test "with no noise stated, a spread that's too small to square isn't a set point" {
+  curve = learn_anywhere([0.0], cycle([[0.0, 9.0], [1e-200, 9.0]], 6))
+  expect curve.expected([1e-200]) is :known(_)
 }
