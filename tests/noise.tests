@@ -236,3 +236,63 @@ test "with no noise stated, a spread that's too small to square isn't a set poin
   curve = learn_anywhere([0.0], cycle([[0.0, 9.0], [1e-200, 9.0]], 6))
   expect curve.expected([1e-200]) is :known(_)
 }
+
+test "a bin at one set point keeps the estimates and the shortfall that it had" {
+  before: List<List<F64>> = [[44.75, 8.9], [45.25, 9.0], [45.0, 9.1]]
+  after: List<List<F64>> = [[44.8, 9.0], [45.3, 9.2], [45.05, 9.2]]
+  (stated, plain) = (learn_flows(0.25, before, 99), learn_flows(0.0, before, 99))
+  expect estimate_at(stated, [45.05]) == estimate_at(plain, [45.05])
+  expect shortfall_of(compare(stated, learn_flows(0.25, after, 99)))
+    == shortfall_of(compare(plain, learn_flows(0.0, after, 99)))
+}
+
+test "the flattening is still covered if another axis copies the noisy one" {
+  points: List<List<F64>> = [[43.75, 8.8], [44.25, 8.8], [45.75, 9.2], [46.25, 9.2]]
+  copied: List<List<F64>> = points.map(point => [point[0], point[0], point[1]])
+  curve = learn_anywhere(each([0.25, 0.0], [0.0, 0.25]), cycle(copied, 4000))
+  expect estimate_at(curve, [46.0, 46.0]).standard_error.is_near(0.0118, 1e-4)
+}
+
+test "conditions that varied separately each add their own flattening" {
+  var points = List<List<F64>>()
+  for (flow, true_flow) in [(43.75, 44.0), (44.25, 44.0), (45.75, 46.0), (46.25, 46.0)] {
+    for (head, true_head) in [(22.0, 23.0), (24.0, 23.0), (26.0, 27.0), (28.0, 27.0)] {
+      points.push([flow, head, 0.2 * true_flow - 0.1 * true_head])
+    }
+  }
+
+  // A seventeenth of the flow's variance is noise, and a fifth of the head's.
+  flattening = 0.2 / 17.0 + 0.1 / 5.0
+  curves = [[0.0, 0.0], [0.25, 1.0]].map(noises => learn_anywhere(noises, cycle(points, 1600)))
+  errors = curves.map(curve => estimate_at(curve, [46.0, 26.0]).standard_error)
+  expect errors[1].is_near(errors[0].hypot(flattening), 1e-9)
+}
+
+test "a shortfall allows for the noise in each side's average flow" {
+  errors = [0.0, 0.25].map(noise => {
+    later = learn_flows(noise, [[45.0, 9.0]], 30)
+    shortfall_of(compare(at_44_and_46(noise), later)).standard_error
+  })
+
+  // The baseline's scatter already shows all but a seventeenth of its own.
+  jitter = 0.25 * (1.0 / 30.0 + 1.0 / 17.0 / 4000.0).sqrt()
+  expect errors[1].is_near(errors[0].hypot(0.2 * jitter), 1e-9)
+}
+
+// Only the first bin is compared away from its average, and it has a quarter of the weight.
+test "the overall shortfall counts each bin's flattening by its weight" {
+  settings = pump_settings([Axis.new("flow", [40.0, 50.0, 60.0], 1.0, noise: 0.25)])
+  flows = [43.75, 44.25, 45.75, 46.25, 55.0]
+  before: List<List<F64>> = flows.map(flow => [flow, 0.2 * flow.round()])
+  after = cycle(before[2..4], 20_000) + cycle(before[4..], 60_000)
+  overall = shortfall_of(compare(learn(settings, cycle(before, 100_000)), learn(settings, after)))
+  expect overall.standard_error.is_near(0.2 / 17.0 / 4.0, 1e-5)
+}
+
+test "a noisy condition that only follows another doesn't hide slight wear at the same set point" {
+  var rng = random.new(1)
+  pump = Pump { noises: [0.25, 0.0], slopes: [0.0, 0.2] }
+  baseline = pump.watch([[44.8, 22.0], [45.2, 28.0]], 2000, edit rng)
+  worn = Pump { ..pump, wear: 0.01 }.watch([[45.2, 28.0], [44.8, 22.0]], 100, edit rng)
+  expect shows_change(compare(baseline, worn))
+}
