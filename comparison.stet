@@ -51,7 +51,7 @@ pub data ComparedBin { region: Region, conditions: List<F64>, weight: Int, short
 pub data LeftOutBin { region: Region, reason: Exclusion }
 
 // A thin side has too few readings. With `different_conditions` both have enough, but the chosen
-// mix's average lies beyond what the other curve observed.
+// mix's average lies beyond what the other curve observed, or away from its only set point.
 pub type Exclusion = thin_baseline | thin_later | thin_both | different_conditions
 
 // Curves that were binned or filtered differently would differ even if the machine hadn't changed.

@@ -50,7 +50,8 @@ internal fn Curve.usable_bin(self, address: Address) -> read Bin? {
   if bin.count() >= @settings.min_readings { bin } else { none }
 }
 
-// `not_observed` means that the bin has enough readings, but these conditions lie beyond them.
+// `not_observed` means that the bin has enough readings, but these conditions lie beyond them, or
+// away from their only set point.
 pub type Expectation = known(Estimate) | out_of_range | too_few_readings | not_observed
 
 // Returns the typical output under these conditions, or the reason that it isn't known.
