@@ -13,10 +13,12 @@ None.
 7. A bin is listed as needing data exactly when it has too few readings to be used.
 8. Curves are compared only if every axis agrees, but for the rounding of edges.
 9. Stating noise never gets me an answer that was refused without it, or a smaller standard error for an estimate.
+10. Every shortfall in a trend is measured over the same bins, at the same conditions, with the same weights.
+11. Joining loses no reading and invents none, and never gives an expected output beyond the conditions observed.
 
 ## Other rules
 - The user says whether a higher or a lower output is better, and a positive shortfall always means worse.
-- "The same mix" is the later curve's by default, which says what was really lost. The baseline's can be chosen, to follow a trend over several periods.
+- "The same mix" is the later curve's by default, which says what was really lost. The baseline's can be chosen, and a trend always uses it.
 - Conditions are observed more finely than a bin. A bin from 40 to 50 that has only seen 41 to 43 says nothing about 49. With several conditions, the combination has to be a weighted average of the bin's readings, and within about four standard deviations of their trend.
 - Within one bin, a gap between readings isn't beyond them. Readings at 41 and 49 answer for 45. Likewise readings along (0 to 9.8, 0) and (0, 0 to 9.8) answer for (4, 4), but not for (5, 5) or (9, 9).
 - A rare way of running that's off the trend is refused, even with 100 readings at that very combination, if 4,900 others in the bin lie along a line.
@@ -42,3 +44,11 @@ None.
 - If no bin can be compared, there's no shortfall, and the share left out is 1, even for a curve with no readings.
 - A saved curve is refused if its counts, shape or ranges don't agree, or if a bin's average for a condition, overall or in a period, is outside the range that the bin has seen. For rounding, it may be outside by 1e-9 of that range plus 1e-15 of its size. A save has no checksum, so any other changed digit in a statistic isn't noticed.
 - A resumed learner waits for the machine to settle, as a new one does.
+- Curves are joined only if their settings are exactly equal, edges included, since a reading on an edge could belong to either bin. Joining also fails for an empty list, or if a count would pass 2^56, which is the most that a curve holds.
+- A joined curve answers as one learner that had binned all the readings would, but for rounding, its standard errors and a busy bin's rim. Thin bins are kept, a curve that's given twice counts twice, and a gap between two curves' readings in one bin is answered for.
+- A joined curve's standard errors cover lasting errors about as well as that learner's, including differences between the curves. Readings that were saved without periods count as one period.
+- A trend skips a curve if nothing is compared, or if the share of the baseline's binned readings left out is over the limit. A share that equals the limit isn't over it.
+- A trend's bins are those compared for every curve that isn't skipped, and there are none if all are skipped. The limit applies to each curve alone, so the trend can leave out more than that.
+- A skipped curve has no shortfall, and its share left out is 1. With no bins, that goes for every curve, and the baseline's share is 1 too.
+- A rate needs three shortfalls, and weights them equally. The verdict is `unclear` unless the rate is further from zero than Student's t (two-sided, 95%) times its standard error, and the line moves by more than 1e-9 of the expected output's size from the first shortfall to the last.
+- A trend fails for an empty list, times that don't strictly rise, a limit that isn't from 0 to 1, or settings that a comparison would refuse, and reports the first of those that applies. Curves that would be skipped are checked too. A failure about one curve gives its index in the list, from 0, as a join's does.
