@@ -30,6 +30,26 @@ pub fn Moments.add(edit self, point: [F64]) {
   for i, edit value in @latest { value = point[i] }
 }
 
+// Takes in points that came after these, by Chan's method.
+pub fn Moments.join(edit self, later: Moments) {
+  require later.means.size == @means.size
+
+  claim @count == old @count + later.count
+
+  share = F64(later.count) / F64(@count + later.count)
+  @deviations.add(later.deviations, weight: 1.0)
+  @deviations.add_difference(later.means, @means, weight: F64(@count) * share)
+  for i, edit mean in @means { mean += (later.means[i] - mean) * share }
+  @count += later.count
+
+  // The first of the later points isn't kept, so the step to it is the average of the steps to each
+  // of them. With no step there, many thin bins would seem to be one slow drift.
+  @steps.add(later.steps, weight: 1.0)
+  @steps.add_difference(later.means, @latest, weight: 1.0)
+  @steps.add(later.deviations, weight: 1.0 / F64(later.count))
+  @latest = later.latest
+}
+
 // The standard deviation of one variable among the points.
 pub fn Moments.standard_deviation(self, variable: Int) -> F64 {
   (@deviations.at(variable, variable) / F64(@count)).sqrt()
@@ -70,6 +90,12 @@ fn Products.is_sound(self, size: Int) -> Bool {
 
 fn Products.zero(size: Size) -> Products {
   Products { rows: List.filled_by(size, i => List.filled(i + 1, 0.0)) }
+}
+
+fn Products.add(edit self, other: Products, weight: F64) {
+  for i, edit row in @rows {
+    for j, edit sum in row { sum += weight * other.rows[i][j] }
+  }
 }
 
 fn Products.add_difference(edit self, a: [F64], b: [F64], weight: F64) {

@@ -1,0 +1,39 @@
+import math
+import random
+
+fn moments_of(points: [List<F64>]) -> Moments {
+  var moments = Moments.new(points[0])
+  for point in points[1..] { moments.add(point) }
+  moments
+}
+
+test "joined moments are those of all the points, even far from zero" (seed: u64) {
+  var rng = random.new(seed)
+  level = [0.0, 1e6][rng.below(2)]
+  points = List.filled_by(2 + rng.below(40), _ => List.filled_by(3, _ => level + rng.normal()))
+  cut = 1 + rng.below(points.size - 1)
+  var joined = moments_of(points[..cut])
+  joined.join(moments_of(points[cut..]))
+
+  whole = moments_of(points)
+  expect joined.count == whole.count and joined.latest == whole.latest
+  for i in 0..3 {
+    expect joined.means[i].is_near(whole.means[i], 1e-8)
+    for j in 0..3 {
+      expect joined.deviations.at(i, j).is_near(whole.deviations.at(i, j), 1e-7)
+    }
+  }
+}
+
+test "the step between two sets of points is the average of those to each later point" {
+  var joined = moments_of([[0.0], [1.0]])
+  joined.join(moments_of([[3.0], [7.0]]))
+  expect joined.steps.at(0, 0) == math.sum([1.0, (4.0 + 36.0) / 2.0, 16.0])
+}
+
+test "so points that are joined one at a time have their real steps" {
+  points: List<List<F64>> = [[1.0, 5.0], [4.0, 3.0], [2.0, 8.0]]
+  var joined = Moments.new(points[0])
+  for point in points[1..] { joined.join(Moments.new(point)) }
+  expect joined.steps == moments_of(points).steps
+}
