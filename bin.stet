@@ -59,6 +59,28 @@ pub fn Bin.add(edit self, position: Size, point: [F64]) {
   }
 }
 
+// Returns this bin as it would be in a curve that had binned `offset` readings before its own.
+pub fn Bin.delayed(self, offset: Size) -> Bin {
+  var periods = @periods
+  periods.delay(offset)
+  Bin { ..self, periods }
+}
+
+// Takes in the readings of a bin that came after this one's.
+pub fn Bin.join(edit self, later: Bin) {
+  require later.seen.size == @seen.size
+
+  if @seen.size > 1 {
+    for point in later.outline.points.chunks(@seen.size) { @outline.add(point) }
+  }
+
+  @moments.join(later.moments)
+  @periods.join(later.periods)
+  for i, edit span in @seen {
+    span = Span { low: min(span.low, later.seen[i].low), high: max(span.high, later.seen[i].high) }
+  }
+}
+
 pub fn Bin.count(self) -> Int { @moments.count }
 
 pub fn Bin.mean_conditions(self) -> List<F64> { copy @moments.means[..@seen.size] }

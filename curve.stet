@@ -42,6 +42,20 @@ internal fn Curve.fold_in(edit self, address: Address, point: [F64]) {
   @tally.binned += 1
 }
 
+// Takes in every reading of a curve that has the same settings, and came after this one.
+internal fn Curve.join(edit self, later: Curve) {
+  offset = @tally.binned
+  for address, bin in later.bins { @fold_in_bin(address, bin.delayed(offset)) }
+  @tally.unsteady += later.tally.unsteady
+  @tally.out_of_range += later.tally.out_of_range
+}
+
+fn Curve.fold_in_bin(edit self, address: Address, take later: Bin) {
+  count = later.count()
+  if edit @bins.get(address) is some(bin) { bin.join(later) } else { @bins[address] = later }
+  @tally.binned += count
+}
+
 internal fn Curve.readings_in(self, address: Address) -> Int { @bins.get(address)?.count() else 0 }
 
 // Returns the bin if it has enough evidence to be used.

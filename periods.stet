@@ -42,6 +42,17 @@ pub fn Periods.add(edit self, position: Size, point: [F64]) {
   if @list.size > max_periods { @merge(length) }
 }
 
+// Moves the periods on, for a curve that follows this many binned readings.
+pub fn Periods.delay(edit self, offset: Size) {
+  for edit period in @list { period.first += offset }
+}
+
+// Takes in periods that come after these.
+pub fn Periods.join(edit self, later: Periods) {
+  @list.extend(later.list)
+  if @list.size > max_periods { @merge(@length()) }
+}
+
 fn Periods.merge(edit self, length: Int) {
   for period in replace(edit @list, []) {
     if edit @list.last() is some(last) and last.first / length == period.first / length {

@@ -7,6 +7,7 @@ import ./comparison
 import ./curve
 import ./fit
 import ./grid
+import ./joining
 import ./learner
 import ./settings
 
@@ -50,4 +51,14 @@ pub fn compare(baseline: Curve, later: Curve, mix: Mix = :later) -> Comparison
   claim same as comparison.compare
 
   comparison.compare(baseline, later, mix)
+}
+
+// Joining curves.
+pub type InvalidJoin = joining.InvalidJoin
+
+// Pools the readings of several curves, oldest first, into a new one.
+pub fn join(curves: [Curve]) -> Curve fails InvalidJoin {
+  claim same as joining.join
+
+  joining.join(curves)
 }

@@ -16,6 +16,11 @@ pub fn pump_settings(axes: [Axis]) -> Settings {
   Settings { axes: copy axes, output: Output { better: :lower }, settle_time: 0s, max_gap: 1s }
 }
 
+// One pump's flow has three bins, from 40 to 70. `edge` is where the first two meet.
+pub fn flow_settings(edge: F64 = 50.0, noise: F64 = 0.0) -> Settings {
+  pump_settings([Axis.new("flow", [40.0, edge, 60.0, 70.0], tolerance: 1.0, noise: noise)])
+}
+
 // Each point is some conditions, followed by an output.
 pub fn learn(settings: Settings, points: [List<F64>]) -> Curve {
   var learner = Learner.new(settings)
