@@ -7,7 +7,7 @@ import ./grid { Address, Axis, locate }
 import ./moments { Moments }
 import ./noise { Blur }
 import ./outline { Outline }
-import ./periods { Periods, Pulls }
+import ./periods { Period, Periods, Pulls }
 
 // A range of one condition, including both ends.
 pub data Span { low: F64, high: F64 }
@@ -61,9 +61,28 @@ pub fn Bin.add(edit self, position: Size, point: [F64]) {
 
 // Returns this bin as it would be in a curve that had binned `offset` readings before its own.
 pub fn Bin.delayed(self, offset: Size) -> Bin {
-  var periods = @periods
-  periods.delay(offset)
+  var periods = Periods.empty()
+  for period in @all_periods() {
+    periods.push(Period { ..period, first: offset + period.first })
+  }
+
   Bin { ..self, periods }
+}
+
+// A bin that was saved before bins had periods has readings that are in none. This gives those one
+// of their own, since otherwise a join wouldn't see how they differ from another curve's.
+fn Bin.all_periods(self) -> List<Period> {
+  count = @count() - @periods.list.sum(period => period.count)
+  if count == 0 { return @periods.list }
+  var means = @moments.means
+  for period in @periods.list {
+    weight = F64(period.count) / F64(count)
+    for i, edit mean in means { mean += (@moments.means[i] - period.means[i]) * weight }
+  }
+
+  // If they're few among many, rounding could put their average outside what the bin has seen.
+  for i, span in @seen { means[i] = means[i].clamp(span.low, span.high) }
+  [Period { first: 0, count, means }] + @periods.list
 }
 
 // Takes in the readings of a bin that came after this one's.
@@ -71,14 +90,22 @@ pub fn Bin.join(edit self, later: Bin) {
   require later.seen.size == @seen.size
 
   if @seen.size > 1 {
-    for point in later.outline.points.chunks(@seen.size) { @outline.add(point) }
+    points = @unkept_mean() + later.outline.points + later.unkept_mean()
+    for point in points.chunks(@seen.size) { @outline.add(point) }
   }
 
   @moments.join(later.moments)
-  @periods.join(later.periods)
+  for period in later.periods.list { @periods.push(period) }
   for i, edit span in @seen {
     span = Span { low: min(span.low, later.seen[i].low), high: max(span.high, later.seen[i].high) }
   }
+}
+
+// A bin's average conditions count as observed, and in an old save they may be all that does. A
+// join moves the average, so this returns it for the outline, unless that has every reading anyway.
+fn Bin.unkept_mean(self) -> List<F64> {
+  mean = @mean_conditions()
+  if @outline.points.size / @seen.size < @count() and @is_within_spans(mean) { mean } else { [] }
 }
 
 pub fn Bin.count(self) -> Int { @moments.count }

@@ -42,14 +42,9 @@ pub fn Periods.add(edit self, position: Size, point: [F64]) {
   if @list.size > max_periods { @merge(length) }
 }
 
-// Moves the periods on, for a curve that follows this many binned readings.
-pub fn Periods.delay(edit self, offset: Size) {
-  for edit period in @list { period.first += offset }
-}
-
-// Takes in periods that come after these.
-pub fn Periods.join(edit self, later: Periods) {
-  @list.extend(later.list)
+// Adds a period that comes after these.
+pub fn Periods.push(edit self, take period: Period) {
+  @list.push(period)
   if @list.size > max_periods { @merge(@length()) }
 }
 

@@ -1,8 +1,9 @@
 // The first two curves were saved before bins had outlines. In each, the conditions took turns to
 // step through 0, 3, 6 and 9 while any other stayed at 0, and the output was their sum.
 
-import responsecurve { Axis, Curve, Learner, Tally, compare }
-import ./helpers { cycle, estimate_at, learn, pump_settings }
+import random
+import responsecurve { Axis, Curve, Learner, Tally, compare, join }
+import ./helpers { cycle, estimate_at, flow_settings, learn, pump_settings }
 
 const one_axis: [u8] = embed "earlier/one_axis.json"
 const two_axes: [u8] = embed "earlier/two_axes.json"
@@ -58,4 +59,74 @@ test "a curve that was saved without a noise has 0, and is compared with one tha
   expect curve.settings.axes[0].noise == 0.0 and estimate_at(curve, [44.9]).output == 9.0
   later = learn(pump_settings([Axis.new("flow", [40.0, 50.0], 1.0)]), cycle([[45.0, 9.5]], 30))
   expect compare(curve, later).shortfall is some(shortfall) and shortfall.amount == 0.5
+}
+
+test "each earlier curve can be joined, to itself or to a new one, and saved" {
+  curve = Curve.from_json(each(one_axis, two_axes, no_periods, no_noise))
+  middle = curve.settings.axes.map(axis => (axis.edges[0] + axis.edges[1]) / 2.0)
+  fresh = learn(curve.settings, cycle([middle + [9.0]], 5))
+  curves = each([curve, curve], [curve, fresh], [fresh, curve])
+  joined = join(curves)
+  expect joined.tally.binned == curves[0].tally.binned + curves[1].tally.binned
+  expect Curve.from_json(joined.to_json()).to_json() == joined.to_json()
+  expect compare(joined, joined).compared.size == 1
+}
+
+// Returns a curve as it would have been saved before bins had this field.
+fn saved_without(field: Str, curve: Curve) -> Curve {
+  parts = curve.to_json().split_text(",\"{field}\":").map(part => copy part)
+  ending = if field == "periods" { "]}]}" } else { "]}" }
+  var text = copy parts[0]
+  for part in parts[1..] {
+    text.add(part.cut_text(ending).1 else panic("the field should end"))
+  }
+
+  expect not text.contains(field)
+  Curve.from_json(text)
+}
+
+test "the differences between curves count, though they were saved without periods" {
+  is_resumed = each(false, true)
+  curves = List.filled_by(16, i => {
+    level = if i % 2 == 0 { 10.1 } else { 9.9 }
+    points = cycle([[45.0, level + 0.5], [45.0, level - 0.5]], if is_resumed { 512 } else { 1024 })
+    var learner = Learner.resume(saved_without("periods", learn(flow_settings(), points)))
+    if is_resumed {
+      for point in points { _ = learner.add(Moment.epoch(), point[..1], point[1]) }
+    }
+
+    learner.freeze()
+  })
+
+  expect estimate_at(join(curves), [45.0]).standard_error.is_near(0.0258, 0.0001)
+}
+
+test "readings that were saved without periods keep their own average after a resume" {
+  earlier = saved_without("periods", learn(flow_settings(), cycle([[45.0, 12.0]], 16)))
+  var learner = Learner.resume(earlier)
+  for _ in 0..16 { _ = learner.add(Moment.epoch(), [45.0], 10.0) }
+  expect join([learner.curve]).to_json().contains(`{"first":0,"count":16,"means":[45,12]}`)
+}
+
+test "one such reading among many doesn't spoil the joined save" (seed: u64) {
+  var rng = random.new(seed)
+  settings = pump_settings([Axis.new("x", [0.0, 1e14], 1.0)])
+  var learner = Learner.resume(saved_without("periods", learn(settings, [[1e13, 1.0]])))
+  for _ in 0..300 { _ = learner.add(Moment.epoch(), [1e13 + rng.float()], 1.0) }
+  expect Curve.from_json(join([learner.curve]).to_json()).tally.binned == 301
+}
+
+test "curves that were saved without outlines, each at one set point, answer between those" {
+  settings = pump_settings(List.filled(2, Axis.new("x", [0.0, 10.0], 1.0)))
+  curves = [[1.0, 1.0, 2.0], [9.0, 1.0, 10.0], [1.0, 9.0, 10.0]].map(
+    point => saved_without("outline", learn(settings, cycle([point], 30)))
+  )
+  joined = join(curves)
+  for curve in [joined, Curve.from_json(joined.to_json())] {
+    for conditions in [[1.0, 1.0], [9.0, 1.0], [1.0, 9.0], [5.0, 5.0]] {
+      expect estimate_at(curve, conditions).output.is_near(conditions[0] + conditions[1], 1e-9)
+    }
+
+    expect curve.expected([5.1, 5.1]) is :not_observed
+  }
 }
