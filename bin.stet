@@ -7,7 +7,7 @@ import ./grid { Address, Axis, locate }
 import ./moments { Moments }
 import ./noise { Blur }
 import ./outline { Outline }
-import ./periods { Period, Periods, Pulls }
+import ./periods { Breaks, Period, Periods, Pulls }
 
 // A range of one condition, including both ends.
 pub data Span { low: F64, high: F64 }
@@ -60,10 +60,14 @@ pub fn Bin.add(edit self, position: Size, point: [F64]) {
 }
 
 // Returns this bin as it would be in a curve that had binned `offset` readings before its own.
-pub fn Bin.delayed(self, offset: Size) -> Bin {
+//
+// Periods that its curve's bins shared are all moved to the break before them, or the new curve's
+// periods could part them, and hide their shared error. With no offset they already line up.
+pub fn Bin.delayed(self, offset: Size, breaks: Breaks) -> Bin {
   var periods = Periods.empty()
   for period in @all_periods() {
-    periods.push(Period { ..period, first: offset + period.first })
+    first = if offset == 0 { period.first } else { offset + breaks.last_up_to(period.first) }
+    periods.push(Period { ..period, first })
   }
 
   Bin { ..self, periods }
@@ -71,7 +75,7 @@ pub fn Bin.delayed(self, offset: Size) -> Bin {
 
 // A bin that was saved before bins had periods has readings that are in none. This gives those one
 // of their own, since otherwise a join wouldn't see how they differ from another curve's.
-fn Bin.all_periods(self) -> List<Period> {
+pub fn Bin.all_periods(self) -> List<Period> {
   count = @count() - @periods.list.sum(period => period.count)
   if count == 0 { return @periods.list }
   var means = @moments.means

@@ -5,6 +5,7 @@ import ./bin { Bin }
 import ./fit { Estimate }
 import ./grid { Address, Region, all_addresses, is_on_grid, locate, region_at }
 import ./noise { widen }
+import ./periods { Breaks, Period }
 import ./settings { Settings }
 
 pub type Outcome = binned | unsteady | out_of_range
@@ -45,7 +46,10 @@ internal fn Curve.fold_in(edit self, address: Address, point: [F64]) {
 // Takes in every reading of a curve that has the same settings, and came after this one.
 internal fn Curve.join(edit self, later: Curve) {
   offset = @tally.binned
-  for address, bin in later.bins { @fold_in_bin(address, bin.delayed(offset)) }
+  var periods = List<Period>()
+  for _, bin in later.bins { periods.append(bin.all_periods()) }
+  breaks = Breaks.new(periods, later.tally.binned)
+  for address, bin in later.bins { @fold_in_bin(address, bin.delayed(offset, breaks)) }
   @tally.unsteady += later.tally.unsteady
   @tally.out_of_range += later.tally.out_of_range
 }

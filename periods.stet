@@ -71,6 +71,27 @@ pub fn Periods.is_sound(self, size: Int, count: Int, binned: Int) -> Bool {
     and @list.all(period => period.means.size == size and period.means.all(x => x.is_finite()))
 }
 
+// The positions, in order, at which a curve's binned readings divide without splitting a period.
+pub type Breaks { positions: List<Int> }
+
+// Takes the periods of all of a curve's bins. There's a break wherever the periods that start from
+// there on hold all the rest of the readings.
+pub fn Breaks.new(take periods: List<Period>, binned: Int) -> Breaks {
+  periods.sort_by_int(period => period.first)
+  var positions = List<Int>(), rest = 0
+  for period in reverse periods {
+    rest += period.count
+    if period.first + rest == binned { positions.push(period.first) }
+  }
+
+  positions.push(0)
+  Breaks { positions: positions.reversed() }
+}
+
+pub fn Breaks.last_up_to(self, position: Size) -> Size {
+  @positions[@positions.partition_point(each => each <= position) - 1]
+}
+
 // How far each period's errors moved an estimate. Those of several bins in one curve can be added.
 pub data Pulls { amounts: [F64; max_periods] = [0.0; max_periods] }
 

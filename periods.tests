@@ -23,3 +23,15 @@ test "each period pulls by the total of its own points, however they were merged
     expect amount.is_near(expected, 1e-9)
   }
 }
+
+test "a curve has a break wherever no period is split" {
+  // Two bins take turns for 8 readings, with a new period halfway, and then a third has 2.
+  periods = [(0, 2), (4, 2), (1, 2), (5, 2), (8, 2)].map(((first, count)) => Period {
+    first,
+    count,
+    means: [],
+  })
+
+  breaks = Breaks.new(periods, 10)
+  expect [0, 1, 4, 5, 8].map(first => breaks.last_up_to(first)) == [0, 0, 4, 4, 8]
+}

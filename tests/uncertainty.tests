@@ -1,5 +1,5 @@
 import random
-import responsecurve { Axis, Curve, Learner, Settings, compare }
+import responsecurve { Axis, Curve, Learner, Settings, compare, join }
 import ./helpers { cycle, estimate_at, learn, pump_settings, settings_for }
 
 // The output's error has a part that keeps `persistence` of itself from one reading to the next,
@@ -90,4 +90,18 @@ test "a lasting error that bins share counts at the conditions that are compared
 
   exact = learn(settings, cycle([[9.0, 10.0], [19.0, 10.0], [29.0, 10.0], [39.0, 10.0]], 400))
   expect_overall_error(learn(settings, points), exact, 0.365)
+}
+
+// The long curve's periods start 2 readings before the joined curve's do, so its first two bins
+// enter each one on one side of that line, and the other two on the other.
+test "a lasting error that bins share still counts in full after a short curve" {
+  settings = pump_settings([Axis.even("flow", 0.0, 40.0, bins: 4, tolerance: 1.0)])
+  at = [5.0, 15.0, 25.0, 35.0]
+  short = learn(settings, List.filled_by(1022, i => [at[i % 4], 10.0]))
+  points: List<List<F64>> =
+    List.filled_by(14 * 1024, i => [at[i % 4], if i / 1024 % 2 == 0 { 11.0 } else { 9.0 }])
+  exact = learn(settings, points.map(point => [point[0], 10.0]))
+
+  // The first period is merged with the short curve's, and the other 13 stand alone.
+  expect_overall_error(join([short, learn(settings, points)]), exact, 0.259)
 }
