@@ -42,10 +42,36 @@ pub fn Periods.add(edit self, position: Size, point: [F64]) {
   if @list.size > max_periods { @merge(length) }
 }
 
-// Adds a period that comes after these.
+// Adds a period that comes after these. If there's no room, it merges just one pair. Were it to
+// merge all that it could, a short curve that's joined in front of a long one would always land in
+// its first period, and in time that would hold nearly everything.
 pub fn Periods.push(edit self, take period: Period) {
+  if edit @list.last() is some(last) and last.first == period.first {
+    return last.absorb(period.means, period.count)
+  }
+
   @list.push(period)
-  if @list.size > max_periods { @merge(@length()) }
+  if @list.size > max_periods {
+    at = @shortest_pair() else panic("there are more periods than lengths, so two share one")
+    next = @list.remove(at + 1)
+    @list[at].absorb(next.means, next.count)
+  }
+}
+
+// Finds the neighbors that start within the same length, and cover the fewest of the curve's
+// readings. Where the last pair ends isn't known, so it's taken to be the longest.
+fn Periods.shortest_pair(self) -> Int? {
+  length = @length()
+  var shortest: Int? = none, least = Int.max_value()
+  for i in 0..@list.size - 1 {
+    first = @list[i].first
+    extent = (@list.get(i + 2)?.first else Int.max_value()) - first
+    if @list[i + 1].first / length == first / length and extent <= least {
+      (shortest, least) = (i, extent)
+    }
+  }
+
+  shortest
 }
 
 fn Periods.merge(edit self, length: Int) {

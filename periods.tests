@@ -35,3 +35,29 @@ test "a curve has a break wherever no period is split" {
   breaks = Breaks.new(periods, 10)
   expect [0, 1, 4, 5, 8].map(first => breaks.last_up_to(first)) == [0, 0, 4, 4, 8]
 }
+
+test "pushed periods stay bounded and sound, and each pulls by its own readings" (seed: u64) {
+  var rng = random.new(seed), periods = Periods.empty(), pushed = List<Period>(), position = 0
+  for _ in 0..1 + rng.below(100) {
+    position += rng.below(2) * rng.below(50)
+    period = Period {
+      first: position,
+      count: 1 + rng.below(1 << rng.below(8)),
+      means: [rng.normal()],
+    }
+
+    position += period.count
+    periods.push(period)
+    pushed.push(period)
+    expect periods.is_sound(1, pushed.sum(each => each.count), position)
+  }
+
+  length = period_length(position)
+  expect periods
+    .pulls(length, 1 << 50, point => point[0])
+    .standard_error()
+    .is_near(
+      Periods { list: pushed }.pulls(length, 1 << 50, point => point[0]).standard_error(),
+      1e-9,
+    )
+}

@@ -1,5 +1,6 @@
+import math
 import random
-import responsecurve { Axis, Curve, Learner, Settings, compare, join }
+import responsecurve { Axis, Curve, Settings, compare, join }
 import ./helpers { cycle, estimate_at, learn, pump_settings, settings_for }
 
 // The output's error has a part that keeps `persistence` of itself from one reading to the next,
@@ -7,16 +8,23 @@ import ./helpers { cycle, estimate_at, learn, pump_settings, settings_for }
 data Site { bins: Int, dwell: Int, persistence: F64, noise: F64 }
 
 // The machine never wears, and its true output is 10 times the wind.
-fn watch(site: Site, edit rng: random.Rng) -> Curve {
-  axes = [Axis.even("wind", 4.0, 14.0, site.bins, tolerance: 1.0)]
-  var learner = Learner.new(Settings { ..settings_for([]), axes }), error = rng.normal(), wind = 0.0
+fn Site.readings(self, edit rng: random.Rng) -> List<List<F64>> {
+  var points = List<List<F64>>(), error = rng.normal(), wind = 0.0
   for step in 0..2000 {
-    if step % site.dwell == 0 { wind = 4.0 + 10.0 * rng.float() }
-    error = site.persistence * error + (1.0 - site.persistence.powi(2)).sqrt() * rng.normal()
-    _ = learner.add(Moment.epoch(), [wind], 10.0 * wind + error + site.noise * rng.normal())
+    if step % @dwell == 0 { wind = 4.0 + 10.0 * rng.float() }
+    error = @persistence * error + (1.0 - @persistence.powi(2)).sqrt() * rng.normal()
+    points.push([wind, 10.0 * wind + error + @noise * rng.normal()])
   }
 
-  learner.freeze()
+  points
+}
+
+fn Site.settings(self) -> Settings {
+  Settings { ..settings_for([]), axes: [Axis.even("wind", 4.0, 14.0, @bins, tolerance: 1.0)] }
+}
+
+fn watch(site: Site, edit rng: random.Rng) -> Curve {
+  learn(site.settings(), site.readings(edit rng))
 }
 
 fn false_alarms_in_100(site: Site) -> Int {
@@ -104,4 +112,46 @@ test "a lasting error that bins share still counts in full after a short curve" 
 
   // The first period is merged with the short curve's, and the other 13 stand alone.
   expect_overall_error(join([short, learn(settings, points)]), exact, 0.259)
+}
+
+type Grouping = at_once | running_total | in_sevens | newest_first
+
+fn join_by(grouping: Grouping, curves: [Curve]) -> Curve {
+  var joined = learn(curves[0].settings, [])
+  match grouping {
+    :at_once => joined = join(curves)
+    :running_total => for curve in curves { joined = join([joined, curve]) }
+    :in_sevens => joined = join(curves.chunks(7).map(week => join(week)))
+    :newest_first => for curve in reverse curves { joined = join([curve, joined]) }
+  }
+
+  joined
+}
+
+// Each ratio is of a joined curve's standard error to one learner's, for the same readings. Their
+// periods differ, so a ratio varies by chance, and the more so if one has fewer of them.
+fn expect_errors_of_one_learner(site: Site, grouping: Grouping, readings_each: Size) {
+  var rng = random.new(1), ratios = List<F64>()
+  for _ in 0..100 {
+    points = site.readings(edit rng)
+    exact = learn(site.settings(), points.map(point => [point[0], 10.0 * point[0]]))
+    parts = points.chunks(readings_each).map(part => learn(site.settings(), part))
+    errors = [join_by(grouping, parts), learn(site.settings(), points)].map(
+      curve => compare(exact, curve).shortfall?.standard_error else panic("not compared")
+    )
+    ratios.push(errors[0] / errors[1])
+  }
+
+  expect 0.9 <= math.sum(ratios) / 100.0 <= 1.1
+  expect ratios.count(ratio => 0.6 <= ratio <= 1.6) >= 90
+}
+
+test "joined curves have about one learner's standard errors, however they're grouped" {
+  site = each(
+    Site { bins: 1, dwell: 1, persistence: 0.0, noise: 0.0 },
+    Site { bins: 1, dwell: 1, persistence: 0.9, noise: 1.0 },
+    Site { bins: 15, dwell: 1, persistence: 0.9, noise: 0.0 },
+  )
+
+  expect_errors_of_one_learner(site, each(Grouping.all), each(23, 710))
 }
