@@ -89,7 +89,7 @@ pub fn Bin.all_periods(self) -> List<Period> {
   [Period { first: 0, count, means }] + @periods.list
 }
 
-// Takes in the readings of a bin that came after this one's.
+// Takes in the readings of a bin that has been delayed to follow this one's.
 pub fn Bin.join(edit self, later: Bin) {
   require later.seen.size == @seen.size
 
@@ -98,7 +98,7 @@ pub fn Bin.join(edit self, later: Bin) {
     for point in points.chunks(@seen.size) { @outline.add(point) }
   }
 
-  @moments.join(later.moments)
+  @moments.join(later.moments, opening: later.periods.list[0])
   for period in later.periods.list { @periods.push(period) }
   for i, edit span in @seen {
     span = Span { low: min(span.low, later.seen[i].low), high: max(span.high, later.seen[i].high) }

@@ -1,6 +1,7 @@
 // Running statistics of points, each of which is a reading's conditions followed by its output.
 
 import json { Json }
+import ./periods { Period }
 
 // Means and covariances are updated by Welford's method, which stays accurate when the values are
 // large and their spread is small. `deviations` measures each point from the means, and `steps`
@@ -30,8 +31,8 @@ pub fn Moments.add(edit self, point: [F64]) {
   for i, edit value in @latest { value = point[i] }
 }
 
-// Takes in points that came after these, by Chan's method.
-pub fn Moments.join(edit self, later: Moments) {
+// Takes in points that came after these, by Chan's method. `opening` is their first period.
+pub fn Moments.join(edit self, later: Moments, opening: Period) {
   require later.means.size == @means.size
 
   claim @count == old @count + later.count
@@ -42,11 +43,12 @@ pub fn Moments.join(edit self, later: Moments) {
   for i, edit mean in @means { mean += (later.means[i] - mean) * share }
   @count += later.count
 
-  // The first of the later points isn't kept, so the step to it is the average of the steps to each
-  // of them. With no step there, many thin bins would seem to be one slow drift.
-  @steps.add(later.steps, weight: 1.0)
-  @steps.add_difference(later.means, @latest, weight: 1.0)
-  @steps.add(later.deviations, weight: 1.0 / F64(later.count))
+  // With no step between the two, many thin bins would seem to be one slow drift. The first later
+  // point isn't kept, so this steps to its period's mean, and adds back the noise that a mean
+  // lacks. A point's noise is half of a typical step.
+  noise_share = (1.0 - 1.0 / F64(opening.count)) / 2.0 / F64(max(later.count - 1, 1))
+  @steps.add_difference(opening.means, @latest, weight: 1.0)
+  @steps.add(later.steps, weight: 1.0 + noise_share)
   @latest = later.latest
 }
 

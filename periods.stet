@@ -59,13 +59,14 @@ pub fn Periods.push(edit self, take period: Period) {
 }
 
 // Finds the neighbors that start within the same length, and cover the fewest of the curve's
-// readings. Where the last pair ends isn't known, so it's taken to be the longest.
+// readings. The pairs at the ends come last, since the first period stands in for the first reading
+// in a join, and it isn't known where the last one ends.
 fn Periods.shortest_pair(self) -> Int? {
   length = @length()
   var shortest: Int? = none, least = Int.max_value()
   for i in 0..@list.size - 1 {
     first = @list[i].first
-    extent = (@list.get(i + 2)?.first else Int.max_value()) - first
+    extent = if 0 < i < @list.size - 2 { @list[i + 2].first - first } else { Int.max_value() }
     if @list[i + 1].first / length == first / length and extent <= least {
       (shortest, least) = (i, extent)
     }

@@ -150,6 +150,7 @@ test "joined curves have about one learner's standard errors, however they're gr
   site = each(
     Site { bins: 1, dwell: 1, persistence: 0.0, noise: 0.0 },
     Site { bins: 1, dwell: 1, persistence: 0.9, noise: 1.0 },
+    Site { bins: 1, dwell: 1, persistence: 0.99, noise: 0.0 },
     Site { bins: 15, dwell: 1, persistence: 0.9, noise: 0.0 },
   )
 
