@@ -139,6 +139,20 @@ pub fn compare(baseline: Curve, later: Curve, mix: Mix) -> Comparison fails Diff
   }
 }
 
+// Returns the shortfall under the baseline's mix over just these bins, each of which has to be one
+// that `compare` uses. It's none if there are no bins.
+pub fn shortfall_over(regions: [Region], baseline: Curve, later: Curve) -> Shortfall? {
+  var compared = List<ComparedBin>(), errors = List<Errors>()
+  for region in regions {
+    :compared(entry, its_errors) = compare_bin(baseline, later, region.address, :baseline)
+      else panic("the bin has been compared before")
+    compared.push(entry)
+    errors.push(its_errors)
+  }
+
+  overall_shortfall(compared, errors, baseline, later)
+}
+
 fn addresses_in_either(baseline: Curve, later: Curve) -> List<Address> {
   claim has_no_repeats(result)
   claim every address: Address {

@@ -9,7 +9,9 @@ import ./fit
 import ./grid
 import ./joining
 import ./learner
+import ./rate
 import ./settings
+import ./trend
 
 // Choosing how to learn.
 pub type Settings = settings.Settings
@@ -61,4 +63,21 @@ pub fn join(curves: [Curve]) -> Curve fails InvalidJoin {
   claim same as joining.join
 
   joining.join(curves)
+}
+
+// Following wear over time.
+pub type TimedCurve = trend.TimedCurve
+pub type Trend = trend.Trend
+pub type TrendEntry = trend.TrendEntry
+pub type Rate = rate.Rate
+pub type Verdict = rate.Verdict
+pub type InvalidTrend = trend.InvalidTrend
+
+// Measures each later curve against the baseline over the same bins, and finds the rate of wear. A
+// curve is skipped if it would leave out more than this share of the baseline's binned readings.
+pub fn follow(baseline: Curve, later: [TimedCurve], max_share_left_out: F64 = 0.5) -> Trend
+    fails InvalidTrend {
+  claim same as trend.follow
+
+  trend.follow(baseline, later, max_share_left_out)
 }

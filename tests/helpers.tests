@@ -1,4 +1,4 @@
-import responsecurve { Axis, Curve, Direction, Estimate, Learner, Output, Settings }
+import responsecurve { Axis, Curve, Direction, Estimate, Learner, Output, Settings, TimedCurve }
 
 // Each axis runs from 0 to 100 in bins of 10, and every reading is steady.
 pub fn settings_for(names: [Str], min_readings: Int = 4, better: Direction = :higher) -> Settings {
@@ -47,4 +47,8 @@ pub fn cycle(points: [List<F64>], count: Size) -> List<List<F64>> {
 pub fn estimate_at(curve: Curve, conditions: [F64]) -> Estimate {
   :known(estimate) = curve.expected(conditions) else panic("the output should be known")
   estimate
+}
+
+pub fn on_day(day: Int, take curve: Curve) -> TimedCurve {
+  TimedCurve { time: Moment.epoch() + 24h * day, curve }
 }

@@ -1,0 +1,105 @@
+// Follows the shortfall of many later curves, all on the same terms.
+//
+// Comparing them one by one wouldn't do. Each would use its own bins, so a change in demand would
+// look like a change in wear.
+
+import ./comparison { Comparison, Coverage, LeftOutBin, Shortfall, compare, shortfall_over }
+import ./curve { Curve }
+import ./grid { Region }
+import ./rate { Rate, Sample, Verdict, days_between, rate_of }
+
+pub data TimedCurve { time: Moment, curve: Curve }
+
+// `bins` are those compared for every curve that isn't skipped, in the grid's order. There's an
+// entry for each curve, and a rate if at least three of them have a shortfall.
+pub data Trend {
+  bins: List<Region>,
+  baseline_share_left_out: F64,
+  entries: List<TrendEntry>,
+  rate: Rate?,
+  verdict: Verdict,
+}
+
+// The shortfall is over the trend's bins, and the share is of this curve's binned readings that lie
+// outside those. `left_out` is from its own comparison, so it says what this curve lacks.
+pub data TrendEntry {
+  time: Moment,
+  is_skipped: Bool,
+  shortfall: Shortfall?,
+  share_left_out: F64,
+  left_out: List<LeftOutBin>,
+}
+
+// A number is the index of the first later curve that's at fault.
+pub type InvalidTrend = no_curves | time_not_rising(Int) | invalid_limit | different_settings(Int)
+
+InvalidTrend is Shown {
+  fn text(self) -> Text {
+    match self {
+      :no_curves => "a trend needs at least one later curve"
+      :time_not_rising(i) => "the curve at index {i} needs a later time than the one before"
+      :invalid_limit => "the limit on the share left out has to be from 0 to 1"
+      :different_settings(i) => "the curve at index {i} doesn't have the baseline's settings"
+    }
+  }
+}
+
+pub fn follow(baseline: Curve, later: [TimedCurve], max_share_left_out: F64) -> Trend
+    fails InvalidTrend {
+  if later.is_empty() { fail :no_curves }
+  for i in 1..later.size {
+    if later[i].time <= later[i - 1].time { fail :time_not_rising(i) }
+  }
+
+  if not (0.0 <= max_share_left_out <= 1.0) { fail :invalid_limit }
+
+  // Only one comparison is held at a time, so the shared bins are measured in a second pass.
+  var entries = List<TrendEntry>(), shared: List<Region>? = none
+  for i, timed in later {
+    own = compare(baseline, timed.curve, :baseline) catch _ { fail :different_settings(i) }
+    is_skipped = own.compared.is_empty() or own.baseline.share_left_out() > max_share_left_out
+    if not is_skipped { shared = also_compared(shared, own) }
+    entries.push(TrendEntry {
+      time: timed.time,
+      is_skipped,
+      shortfall: none,
+      share_left_out: 1.0,
+      left_out: own.left_out,
+    })
+  }
+
+  bins = shared else []
+  for i, edit entry in entries {
+    if entry.is_skipped { continue }
+    entry.shortfall = shortfall_over(bins, baseline, later[i].curve)
+    entry.share_left_out = share_outside(bins, later[i].curve)
+  }
+
+  (rate, verdict) = judge(entries)
+  Trend { bins, baseline_share_left_out: share_outside(bins, baseline), entries, rate, verdict }
+}
+
+// Returns the bins of this comparison that all the earlier ones shared, if there were any of those.
+fn also_compared(shared: List<Region>?, comparison: Comparison) -> List<Region> {
+  earlier = shared else return comparison.compared.map(bin => bin.region)
+  addresses = Set.of(comparison.compared.map(bin => bin.region.address))
+  earlier.filter(region => addresses.has(region.address))
+}
+
+fn share_outside(bins: [Region], curve: Curve) -> F64 {
+  compared = bins.sum(region => curve.readings_in(region.address))
+  left_out = curve.tally.binned - compared
+  Coverage { tally: curve.tally, compared, left_out }.share_left_out()
+}
+
+fn judge(entries: [TrendEntry]) -> (Rate?, Verdict) {
+  var samples = List<Sample>(), expected = 0.0
+  for entry in entries {
+    shortfall = entry.shortfall else continue
+    samples.push(Sample { time: entry.time, amount: shortfall.amount })
+    expected = shortfall.expected  // It's the baseline's, so it's the same every time.
+  }
+
+  rate = rate_of(samples) else return (none, :unclear)
+  (rate, rate.verdict(days_between(samples[0], samples[samples.size - 1]), expected))
+}
