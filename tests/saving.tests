@@ -1,5 +1,5 @@
 import random
-import responsecurve { Axis, Curve, InvalidCurve, Learner, Settings, Tally, compare }
+import responsecurve { Axis, Curve, InvalidCurve, Learner, Settings, Tally, compare, join }
 import ./helpers { learn, pump_settings, settings_for }
 
 fn random_points(seed: u64) -> List<List<F64>> {
@@ -169,5 +169,6 @@ test "a curve that's accepted despite a changed byte is safe to use" {
     _ = curve.expected([42.0])
     _ = curve.needs()
     expect compare(curve, curve).later.tally.total() == total + 9
+    expect compare(curve, join([curve, curve])).later.tally.total() == 2 * (total + 9)
   }
 }
