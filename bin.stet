@@ -64,6 +64,9 @@ pub fn Bin.add(edit self, position: Size, point: [F64]) {
 // Periods that its curve's bins shared are all moved to the break before them, or the new curve's
 // periods could part them, and hide their shared error. With no offset they already line up.
 pub fn Bin.delayed(self, offset: Size, breaks: Breaks) -> Bin {
+  claim result.count() == @count() and identical(result.seen, @seen)
+  claim identical(result.outline, @outline)
+
   var periods = Periods.empty()
   for period in @all_periods() {
     first = if offset == 0 { period.first } else { offset + breaks.last_up_to(period.first) }
@@ -92,6 +95,9 @@ pub fn Bin.all_periods(self) -> List<Period> {
 // Takes in the readings of a bin that has been delayed to follow this one's.
 pub fn Bin.join(edit self, later: Bin) {
   require later.seen.size == @seen.size
+
+  claim @count() == (old self).count() + later.count() and @seen.size == old @seen.size
+  claim every i, span in old @seen { @seen[i].is_hull_of(span, later.seen[i]) }
 
   if @seen.size > 1 {
     points = @unkept_mean() + later.outline.points + later.unkept_mean()
@@ -128,6 +134,10 @@ pub spec fn Bin.has_possible_averages(self) -> Bool {
     span.could_average(@moments.means.get(i))
       and every period in @periods.list { span.could_average(period.means.get(i)) }
   }
+}
+
+pub spec fn Span.is_hull_of(self, one: Span, other: Span) -> Bool {
+  identical(self, Span { low: min(one.low, other.low), high: max(one.high, other.high) })
 }
 
 spec fn Span.could_average(self, average: F64?) -> Bool {

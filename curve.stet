@@ -45,16 +45,65 @@ internal fn Curve.fold_in(edit self, address: Address, point: [F64]) {
 
 // Takes in every reading of a curve that has the same settings, and came after this one.
 internal fn Curve.join(edit self, later: Curve) {
+  spec before = old self
+
+  claim identical(@settings, before.settings)
+  claim @tally.binned == before.tally.binned + later.tally.binned
+    and @tally.unsteady == before.tally.unsteady + later.tally.unsteady
+    and @tally.out_of_range == before.tally.out_of_range + later.tally.out_of_range
+  claim every address: Address {
+    @readings_in(address) == before.readings_in(address) + later.readings_in(address)
+  }
+
+  claim every address: Address {
+    is_pooled(@bins.get(address), before.bins.get(address), later.bins.get(address))
+  }
+
   offset = @tally.binned
   var periods = List<Period>()
   for _, bin in later.bins { periods.append(bin.all_periods()) }
   breaks = Breaks.new(periods, later.tally.binned)
-  for address, bin in later.bins { @fold_in_bin(address, bin.delayed(offset, breaks)) }
+  for done in 0..later.bins.size {
+    invariant identical(@settings, before.settings)
+    invariant @tally.unsteady == before.tally.unsteady
+    invariant @tally.out_of_range == before.tally.out_of_range
+    invariant @tally.binned == offset + later.bins.values()[..done].sum(bin => bin.count())
+    invariant every address: Address {
+      if later.bins.position(address) is some(at) and at < done {
+        is_pooled(@bins.get(address), before.bins.get(address), later.bins.get(address))
+      } else {
+        identical(@bins.get(address), before.bins.get(address))
+      }
+    }
+
+    @fold_in_bin(later.bins.key_at(done), later.bins.value_at(done).delayed(offset, breaks))
+  }
+
   @tally.unsteady += later.tally.unsteady
   @tally.out_of_range += later.tally.out_of_range
 }
 
+// Whether a bin has just the count and the ranges of two others, either of which may be missing.
+internal spec fn is_pooled(pooled: Bin?, earlier: Bin?, later: Bin?) -> Bool {
+  bin = pooled else return earlier is none and later is none
+  if bin.count() != (earlier?.count() else 0) + (later?.count() else 0) { return false }
+  one = earlier else return later is some(only) and identical(bin.seen, only.seen)
+  other = later else return identical(bin.seen, one.seen)
+  bin.seen.size == one.seen.size
+    and bin.seen.size == other.seen.size
+    and every i, span in bin.seen { span.is_hull_of(one.seen[i], other.seen[i]) }
+}
+
 fn Curve.fold_in_bin(edit self, address: Address, take later: Bin) {
+  claim identical(@settings, old @settings)
+  claim @tally.binned == old @tally.binned + (old later).count()
+    and @tally.unsteady == old @tally.unsteady
+    and @tally.out_of_range == old @tally.out_of_range
+  claim is_pooled(@bins.get(address), (old @bins).get(address), old later)
+  claim every other: Address {
+    other == address or identical(@bins.get(other), (old @bins).get(other))
+  }
+
   count = later.count()
   if edit @bins.get(address) is some(bin) { bin.join(later) } else { @bins[address] = later }
   @tally.binned += count
