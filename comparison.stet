@@ -142,8 +142,16 @@ pub fn compare(baseline: Curve, later: Curve, mix: Mix) -> Comparison fails Diff
 // Returns the shortfall under the baseline's mix over just these bins, each of which has to be one
 // that `compare` uses. It's none if there are no bins.
 pub fn shortfall_over(regions: [Region], baseline: Curve, later: Curve) -> Shortfall? {
+  claim (result is none) == regions.is_empty()
+  claim last overall_shortfall returned mean and identical(result, mean)
+  claim before overall_shortfall(bins, _, _, _) {
+    are_on_baseline_terms(bins, regions, baseline, later)
+  }
+
   var compared = List<ComparedBin>(), errors = List<Errors>()
-  for region in regions {
+  for done, region in regions {
+    invariant are_on_baseline_terms(compared, regions[..done], baseline, later)
+
     :compared(entry, its_errors) = compare_bin(baseline, later, region.address, :baseline)
       else panic("the bin has been compared before")
     compared.push(entry)
@@ -290,6 +298,21 @@ spec fn is_measured(entry: ComparedBin, baseline: Curve, later: Curve, mix: Mix)
       :higher => shortfall.expected - shortfall.actual
       :lower => shortfall.actual - shortfall.expected
     })
+}
+
+// There's one entry for each region, whose conditions and weight depend on the baseline alone.
+spec fn are_on_baseline_terms(
+  bins: [ComparedBin],
+  regions: [Region],
+  baseline: Curve,
+  later: Curve,
+) -> Bool {
+  bins.size == regions.size and every i, entry in bins {
+    entry.region.address == regions[i].address
+      and is_measured(entry, baseline, later, :baseline)
+      and is_supported(entry, baseline)
+      and is_supported(entry, later)
+  }
 }
 
 spec fn is_justified(reason: Exclusion, address: Address, baseline: Curve, later: Curve) -> Bool {

@@ -46,6 +46,44 @@ InvalidTrend is Shown {
 
 pub fn follow(baseline: Curve, later: [TimedCurve], max_share_left_out: F64) -> Trend
     fails InvalidTrend {
+  claim succeeds
+    == (later.size > 0
+      and 0.0 <= max_share_left_out <= 1.0
+      and (every i in 1..later.size { later[i - 1].time < later[i].time })
+      and every timed in later { baseline.settings.agrees_with(timed.curve.settings) })
+
+  claim if succeeds {
+    result.entries.size == later.size
+      and every i, entry in result.entries { entry.time == later[i].time }
+  }
+
+  // Every shortfall is measured over the one list of bins, on the baseline's terms.
+  claim if succeeds {
+    every i, entry in result.entries {
+      if not entry.is_skipped {
+        identical(entry.shortfall, shortfall_over(result.bins, baseline, later[i].curve))
+      }
+    }
+  }
+
+  claim if succeeds {
+    every entry in result.entries {
+      if entry.is_skipped or result.bins.is_empty() {
+        entry.shortfall is none and entry.share_left_out == 1.0
+      } else {
+        entry.shortfall is not none
+      }
+    }
+  }
+
+  claim if succeeds and result.bins.is_empty() { result.baseline_share_left_out == 1.0 }
+
+  // Fewer than three shortfalls never give a rate or a verdict.
+  claim if succeeds {
+    (result.rate is none) == (result.entries.count(entry => entry.shortfall is not none) < 3)
+      and (result.rate is not none or result.verdict == :unclear)
+  }
+
   if later.is_empty() { fail :no_curves }
   for i in 1..later.size {
     if later[i].time <= later[i - 1].time { fail :time_not_rising(i) }
@@ -56,6 +94,11 @@ pub fn follow(baseline: Curve, later: [TimedCurve], max_share_left_out: F64) -> 
   // Only one comparison is held at a time, so the shared bins are measured in a second pass.
   var entries = List<TrendEntry>(), shared: List<Region>? = none
   for i, timed in later {
+    invariant every earlier in later[..i] { baseline.settings.agrees_with(earlier.curve.settings) }
+    invariant entries.size == i and every k, entry in entries {
+      entry.time == later[k].time and entry.shortfall is none and entry.share_left_out == 1.0
+    }
+
     own = compare(baseline, timed.curve, :baseline) catch _ { fail :different_settings(i) }
     is_skipped = own.compared.is_empty() or own.baseline.share_left_out() > max_share_left_out
     if not is_skipped { shared = also_compared(shared, own) }
@@ -93,8 +136,13 @@ fn share_outside(bins: [Region], curve: Curve) -> F64 {
 }
 
 fn judge(entries: [TrendEntry]) -> (Rate?, Verdict) {
+  claim (result.0 is none) == (entries.count(entry => entry.shortfall is not none) < 3)
+  claim result.0 is not none or result.1 == :unclear
+
   var samples = List<Sample>(), expected = 0.0
-  for entry in entries {
+  for done, entry in entries {
+    invariant samples.size == entries[..done].count(each => each.shortfall is not none)
+
     shortfall = entry.shortfall else continue
     samples.push(Sample { time: entry.time, amount: shortfall.amount })
     expected = shortfall.expected  // It's the baseline's, so it's the same every time.
