@@ -6,7 +6,7 @@ import ./fit { Estimate, Fit }
 import ./grid { Address, Axis, locate }
 import ./moments { Moments }
 import ./noise { Blur }
-import ./outline { Outline }
+import ./outline { Outline, takes_points_from }
 import ./periods { Breaks, Period, Periods, Pulls }
 
 // A range of one condition, including both ends.
@@ -98,10 +98,15 @@ pub fn Bin.join(edit self, later: Bin) {
 
   claim @count() == (old self).count() + later.count() and @seen.size == old @seen.size
   claim every i, span in old @seen { @seen[i].is_hull_of(span, later.seen[i]) }
+  claim @seen.size <= 1
+    or takes_points_from(
+      @outline.points,
+      old @outline.points + ((old self).unkept_mean() + later.outline.points + later.unkept_mean()),
+      @seen.size,
+    )
 
   if @seen.size > 1 {
-    points = @unkept_mean() + later.outline.points + later.unkept_mean()
-    for point in points.chunks(@seen.size) { @outline.add(point) }
+    @outline.add_all(@unkept_mean() + later.outline.points + later.unkept_mean(), @seen.size)
   }
 
   @moments.join(later.moments, opening: later.periods.list[0])
@@ -114,6 +119,8 @@ pub fn Bin.join(edit self, later: Bin) {
 // A bin's average conditions count as observed, and in an old save they may be all that does. A
 // join moves the average, so this returns it for the outline, unless that has every reading anyway.
 fn Bin.unkept_mean(self) -> List<F64> {
+  claim result.is_empty() or @has_mean(result)
+
   mean = @mean_conditions()
   if @outline.points.size / @seen.size < @count() and @is_within_spans(mean) { mean } else { [] }
 }

@@ -27,7 +27,7 @@ pub spec fn Outline.is_drawn_from(self, earlier: Outline, reading: [F64]) -> Boo
   takes_points_from(@points, earlier.points + reading, reading.size)
 }
 
-spec fn takes_points_from(kept: [F64], all: [F64], size: Int) -> Bool {
+pub spec fn takes_points_from(kept: [F64], all: [F64], size: Int) -> Bool {
   size >= 1 and kept.size % size == 0 and all.size % size == 0 and every at in 0..kept.size / size {
     any from in 0..all.size / size {
       identical(point_at(kept, size, at), point_at(all, size, from))
@@ -49,6 +49,44 @@ pub fn Outline.add(edit self, conditions: [F64]) {
   @points.extend(conditions)
   if @points.size > room_per_axis * size * size {
     @points = pick(@points, size, find_corners(@points, size))
+  }
+}
+
+// Adds several points, which are laid end to end.
+pub fn Outline.add_all(edit self, points: [F64], size: Int) {
+  require size >= 2, @points.size % size == 0, points.size % size == 0
+
+  claim takes_points_from(@points, old @points + points, size)
+
+  spec all = old @points + points
+  prove every at in 0..@points.size / size {
+    identical(point_at(@points, size, at), point_at(all, size, at))
+  }
+
+  for at in 0..points.size / size {
+    invariant takes_points_from(@points, all, size)
+
+    point = points[at * size..(at + 1) * size]
+    spec before = @points
+    prove identical(point, point_at(all, size, (old @points).size / size + at))
+    @add(point)
+    proof adds_known_point(@points, before, point, all, (old @points).size / size + at)
+  }
+}
+
+proof fn adds_known_point(kept: [F64], before: [F64], point: [F64], all: [F64], from: Int) {
+  require takes_points_from(before, all, point.size)
+  require takes_points_from(kept, before + point, point.size)
+  require 0 <= from < all.size / point.size, identical(point, point_at(all, point.size, from))
+
+  claim takes_points_from(kept, all, point.size)
+
+  spec size = point.size
+  spec count = before.size / size
+  prove (before + point).size / size == count + 1
+  prove identical(point_at(before + point, size, count), point)
+  prove every at in 0..count {
+    identical(point_at(before + point, size, at), point_at(before, size, at))
   }
 }
 
