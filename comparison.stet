@@ -8,7 +8,7 @@ import ./periods { Pulls, period_length }
 import ./settings { Direction }
 
 // Which curve's conditions both are measured under. The later one's says what was really lost, and
-// the baseline's keeps the terms the same from one period to the next.
+// the baseline's keeps each bin's terms the same from one period to the next.
 pub type Mix = later | baseline
 
 // `shortfall` is none if no bin could be compared. Each bin that has a reading on either side is in

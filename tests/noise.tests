@@ -1,7 +1,7 @@
 import math
 import random
 import responsecurve { Axis, Comparison, Curve, Estimate, Mix, Settings, Shortfall, compare }
-import ./helpers { cycle, estimate_at, learn, pump_settings }
+import ./helpers { cycle, estimate_at, learn, pump_settings, sweep }
 
 // Each condition has a sensor with this much noise, and adds this slope times itself to the draw.
 data Pump { noises: List<F64>, slopes: List<F64>, wear: F64 = 0.0 }
@@ -295,4 +295,13 @@ test "a noisy condition that only follows another doesn't hide slight wear at th
   baseline = pump.watch([[44.8, 22.0], [45.2, 28.0]], 2000, edit rng)
   worn = Pump { ..pump, wear: 0.01 }.watch([[45.2, 28.0], [44.8, 22.0]], 100, edit rng)
   expect shows_change(compare(baseline, worn))
+}
+
+// An even spread has a standard deviation of its width over √12, so the line is at 6.93 noises.
+test "a bin narrower than about seven times its noise looks like one set point" {
+  (width, is_answered) = each((1.7, false), (1.8, true))
+  settings = pump_settings([Axis.new("flow", [40.0, 40.0 + width], 1.0, noise: 0.25)])
+  curve = learn(settings, sweep(40.0, 40.0 + width, 1000, flow => 0.2 * flow))
+  expect curve.expected([40.0 + width / 2.0]) is :known(_)
+  expect (curve.expected([40.0 + width / 4.0]) is :known(_)) == is_answered
 }
