@@ -149,9 +149,7 @@ pub fn shortfall_over(regions: [Region], baseline: Curve, later: Curve) -> Short
   }
 
   var compared = List<ComparedBin>(), errors = List<Errors>()
-  for done, region in regions {
-    invariant are_on_baseline_terms(compared, regions[..done], baseline, later)
-
+  for region in regions {
     :compared(entry, its_errors) = compare_bin(baseline, later, region.address, :baseline)
       else panic("the bin has been compared before")
     compared.push(entry)

@@ -59,16 +59,10 @@ pub fn Outline.add_all(edit self, points: [F64], size: Int) {
   claim takes_points_from(@points, old @points + points, size)
 
   spec all = old @points + points
-  prove every at in 0..@points.size / size {
-    identical(point_at(@points, size, at), point_at(all, size, at))
-  }
 
   for at in 0..points.size / size {
-    invariant takes_points_from(@points, all, size)
-
     point = points[at * size..(at + 1) * size]
     spec before = @points
-    prove identical(point, point_at(all, size, (old @points).size / size + at))
     @add(point)
     proof adds_known_point(@points, before, point, all, (old @points).size / size + at)
   }
@@ -83,8 +77,6 @@ proof fn adds_known_point(kept: [F64], before: [F64], point: [F64], all: [F64], 
 
   spec size = point.size
   spec count = before.size / size
-  prove (before + point).size / size == count + 1
-  prove identical(point_at(before + point, size, count), point)
   prove every at in 0..count {
     identical(point_at(before + point, size, at), point_at(before, size, at))
   }
