@@ -57,18 +57,23 @@ pub fn Axis.even(
 
   // The ends aren't calculated, since rounding could leave one just outside the axis.
   magnitude = max(low.abs(), high.abs())
-  error = min(1e-15 * magnitude, negligible_share / 2.0 * (high - low) / F64(bins))
+  width = (high - low) / F64(bins)
   var edges: List<F64> = [low]
   for i in 1..bins {
-    edge = low + (high - low) * F64(i) / F64(bins)
-
     // An edge of 0.7000000000000001 would put readings of 0.7 in the bin below.
-    decimal = round_to_14_digits(edge, magnitude) else edge
-    edges.push(if decimal.is_near(edge, error) { decimal } else { edge })
+    edges.push(as_written(low + (high - low) * F64(i) / F64(bins), magnitude, width))
   }
 
   edges.push(high)
   Axis.new(name, edges, tolerance, noise)
+}
+
+// Returns the decimal that a person would write, if only rounding parts the value from it. The
+// value was worked out from numbers as large as `magnitude`, for a bin of this width.
+fn as_written(value: F64, magnitude: F64, width: F64) -> F64 {
+  error = min(1e-15 * magnitude, negligible_share / 2.0 * width)
+  decimal = round_to_14_digits(value, magnitude) else value
+  if decimal.is_near(value, error) { decimal } else { value }
 }
 
 // Keeps as many decimal places as `magnitude` has in 14 digits. It's none if there's no such place,
@@ -229,4 +234,13 @@ pub fn region_at(axes: [Axis], address: Address) -> Region {
   }
 
   Region { address, intervals }
+}
+
+// The value that's halfway between the edges.
+internal fn Interval.center(self) -> F64 {
+  // Readings at 0.15 wouldn't have observed a center of 0.15000000000000002.
+  center = as_written((@low + @high) / 2.0, max(@low.abs(), @high.abs()), @high - @low)
+
+  // With no number between the edges, it may round to the upper one, which is in the next bin.
+  if center < @high { center } else { @low }
 }

@@ -63,3 +63,28 @@ test "every even edge is the exact decimal, at any level and in any unit" (
     List.filled_by(Int(bins) + 2, i => F64.from_decimal(Int(low) + i * (Int(width) + 1), exponent))
   expect Axis.even("x", edges[0], edges[edges.size - 1], edges.size - 1, 0.0).edges == edges
 }
+
+fn center_of(low: F64, high: F64) -> F64 { Interval { name: "x", low, high }.center() }
+
+test "a center is halfway between its edges" {
+  expect center_of(40.0, 50.0) == 45.0 and center_of(-5.0, 1.0) == -2.0
+  expect center_of(-1e100, 1e100) == 0.0
+  expect center_of(0.0, 1.0 / 3.0) == 1.0 / 6.0
+  expect center_of(1e15, 1e15 + 3.0) == 1e15 + 1.5
+}
+
+test "a center is the exact decimal, at any level and in any unit" (
+  low: i16,
+  width: u8,
+  places: u8,
+) {
+  exponent = 10 - Int(places % 40)
+  high = Int(low) + Int(width) + 1
+  center = center_of(F64.from_decimal(low, exponent), F64.from_decimal(high, exponent))
+  expect center == F64.from_decimal(5 * (Int(low) + high), exponent - 1)
+}
+
+test "a center stays in its bin, even with no number between the edges" {
+  low = each(0.0, 5e-324, 1.0, 1.0 + F64.epsilon(), -0.3, 9e99)
+  expect center_of(low, low.nextafter(F64.infinity())) == low
+}
