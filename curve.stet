@@ -148,10 +148,30 @@ pub fn Curve.expected(self, conditions: [F64]) -> Expectation fails WrongConditi
 
   @check_condition_count(conditions)
   address = locate(@settings.axes, conditions) else return :out_of_range
+  @expected_in(address, conditions)
+}
+
+// The conditions have to be in the bin at this address.
+fn Curve.expected_in(self, address: Address, conditions: [F64]) -> Expectation {
   bin = @usable_bin(address) else return :too_few_readings
   if bin.is_off_set_point(@settings.axes, conditions) { return :not_observed }
   estimate = bin.estimate(conditions) else return :not_observed
   :known(widen(estimate, bin.blurs(@settings.axes, conditions)))
+}
+
+// One bin of a curve's table. `center` has a value for each axis, and `expected` is what the curve
+// says there, which is never `out_of_range`.
+pub data Row { region: Region, readings: Int, center: List<F64>, expected: Expectation }
+
+// Lists the curve as a table, with a row for each bin that has a reading, in the grid's order. The
+// curve isn't extended to reach a center, so a full bin's row can still be `not_observed`.
+pub fn Curve.rows(self) -> List<Row> { @bins.keys().sorted().map(address => @row_at(address)) }
+
+fn Curve.row_at(self, address: Address) -> Row {
+  region = region_at(@settings.axes, address)
+  center = region.intervals.map(interval => interval.center())
+  expected = @expected_in(address, center)
+  Row { region, readings: @readings_in(address), center, expected }
 }
 
 // A bin that has `readings` steady readings, and can't be used until it has `missing` more.

@@ -33,6 +33,7 @@ pub type WrongConditionCount = curve.WrongConditionCount
 // Reading a curve.
 pub type Expectation = curve.Expectation
 pub type Estimate = fit.Estimate
+pub type Row = curve.Row
 pub type Need = curve.Need
 pub type Region = grid.Region
 pub type Interval = grid.Interval
