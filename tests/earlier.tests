@@ -72,6 +72,23 @@ test "each earlier curve can be joined, to itself or to a new one, and saved" {
   expect compare(joined, joined).compared.size == 1
 }
 
+test "each earlier curve is listed, with an output only if it has observed the center" {
+  (saved, readings, output) = each<([u8], Int, F64?)>(
+    (one_axis, 4, 5.0),
+    (two_axes, 8, none),
+    (no_periods, 4, 10.0),
+    (no_noise, 100, 9.0),
+  )
+
+  [row] = Curve.from_json(saved).rows() else panic("there should be one row")
+  expect row.readings == readings
+  if output is some(value) {
+    expect row.expected is :known(estimate) and estimate.output.is_near(value, 1e-9)
+  } else {
+    expect row.expected is :not_observed
+  }
+}
+
 // Returns a curve as it would have been saved before bins had this field.
 fn saved_without(field: Str, curve: Curve) -> Curve {
   parts = curve.to_json().split_text(",\"{field}\":").map(part => copy part)

@@ -1,4 +1,5 @@
-import responsecurve { Axis, Curve, Estimate, Learner, Row, join }
+import random
+import responsecurve { Axis, Curve, Estimate, Learner, Region, Row, Settings, join }
 import ./helpers { cycle, flow_settings, learn, pump_settings }
 
 // Shows each row on a line, with its output rounded.
@@ -113,4 +114,76 @@ test "a set point on a center has an output, though the edges' average rounds aw
   settings = pump_settings([Axis.even("load", 0.0, 1.0, bins: 10, tolerance: 0.0)])
   expect described(learn(settings, cycle([[0.15, 2.0]], 30)))
     == ["load 0.1 to 0.2: 30 readings, 2.000000 at [0.15]"]
+}
+
+// The axes have uneven bins, and may be noisy. Each condition stays at a center, stays beside one,
+// or wanders over its axis and a little beyond.
+fn random_readings(seed: u64) -> (Settings, List<List<F64>>) {
+  var rng = random.new(seed)
+  axes = List.filled_by(1 + rng.below(3), _ => {
+    Axis.new("x", [-4.0, 0.0, 1.0, 9.0], 1.0, noise: [0.0, 0.1, 1.0][rng.below(3)])
+  })
+
+  ranges = axes.map(_ => [(5.0, 5.0), (-3.5, -2.1), (-4.5, 9.5), (-4.5, 9.5)][rng.below(4)])
+  points = List.filled_by(rng.below(200), _ => {
+    ranges.map(((low, high)) => low + (high - low) * rng.float()) + [rng.normal()]
+  })
+
+  (Settings { ..pump_settings(axes), min_readings: 5 }, points)
+}
+
+fn is_inside(region: Region, point: [F64]) -> Bool {
+  for i, interval in region.intervals {
+    if not (interval.low <= point[i] < interval.high) { return false }
+  }
+
+  true
+}
+
+test "every binned reading is in just one row, and no output lies beyond a row's readings" (
+  seed: u64,
+) {
+  (settings, points) = random_readings(seed)
+  curve = learn(settings, points)
+  rows = curve.rows()
+  expect rows.sum(row => row.readings) == curve.tally.binned
+  for at in 1..rows.size { expect rows[at - 1].center < rows[at].center }
+  for row in rows {
+    own = points.filter(point => is_inside(row.region, point))
+    expect row.readings == own.size > 0
+    expect row.center == row.region.intervals.map(each => (each.low + each.high) / 2.0)
+    expect (row.expected is :too_few_readings) == (own.size < 5)
+    if row.expected is :known(_) {
+      for i, x in row.center {
+        expect own.any(point => point[i] <= x) and own.any(point => point[i] >= x)
+      }
+    }
+  }
+}
+
+test "a row says just what asking at its center does, and listing changes nothing" (seed: u64) {
+  (settings, points) = random_readings(seed)
+  whole = learn(settings, points)
+  halves = [learn(settings, points[..points.size / 2]), learn(settings, points[points.size / 2..])]
+  for curve in [whole, join(halves), Curve.from_json(whole.to_json())] {
+    saved = curve.to_json()
+    for row in curve.rows() { expect row.expected == curve.expected(row.center) }
+    expect curve.to_json() == saved
+  }
+}
+
+test "rows are in the grid's order past ten bins, whichever was visited first" {
+  points: List<List<F64>> = List.filled_by(144, i => [F64(i * 7 % 12), F64(11 - i / 12), 1.0])
+  settings = pump_settings(List.filled(2, Axis.even("x", 0.0, 12.0, bins: 12, tolerance: 1.0)))
+  addresses: List<List<Int>> = List.filled_by(144, i => [i / 12, i % 12])
+  expect learn(settings, points).rows().map(row => row.region.address) == addresses
+}
+
+test "a bin that's too narrow to have a center isn't given its neighbor's output" {
+  low = 1.0 + F64.epsilon()
+  high = low.nextafter(2.0)
+  settings = pump_settings([Axis.new("x", [low, high, 2.0], 1.0)])
+  [narrow, _] = learn(settings, cycle([[low, 3.0], [high, 4.0]], 60)).rows()
+    else panic("there should be two rows")
+  expect narrow.expected is :known(estimate) and estimate.output == 3.0
 }

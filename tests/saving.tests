@@ -168,6 +168,7 @@ test "a curve that's accepted despite a changed byte is safe to use" {
     curve = learner.freeze()
     _ = curve.expected([42.0])
     _ = curve.needs()
+    expect curve.rows().sum(row => row.readings) == curve.tally.binned
     expect compare(curve, curve).later.tally.total() == total + 9
     expect compare(curve, join([curve, curve])).later.tally.total() == 2 * (total + 9)
   }
