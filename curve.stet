@@ -165,9 +165,56 @@ pub data Row { region: Region, readings: Int, center: List<F64>, expected: Expec
 
 // Lists the curve as a table, with a row for each bin that has a reading, in the grid's order. The
 // curve isn't extended to reach a center, so a full bin's row can still be `not_observed`.
-pub fn Curve.rows(self) -> List<Row> { @bins.keys().sorted().map(address => @row_at(address)) }
+pub fn Curve.rows(self) -> List<Row> {
+  claim result.sum(row => row.readings) == @tally.binned
+  claim every j in 0..result.size {
+    every i in 0..j { result[i].region.address < result[j].region.address }
+  }
+
+  claim every address: Address {
+    (@readings_in(address) > 0) == any row in result { row.region.address == address }
+  }
+
+  claim every row in result {
+    @is_true_row(row) and row.region.has_edges_of(@settings.axes)
+  }
+
+  addresses = @bins.keys().sorted()
+  proof permutation_distinct(addresses, @bins.keys(), address => address)
+  prove every j in 0..addresses.size {
+    every i in 0..j { addresses[i] < addresses[j] }
+  }
+
+  proof permutation_sum(addresses, @bins.keys(), address => @readings_in(address))
+  prove @bins.keys().map(address => @readings_in(address)) == @bins.values().map(bin => bin.count())
+  prove @bins.keys().sum(address => @readings_in(address)) == @tally.binned
+  rows = addresses.map(address => @row_at(address))
+  prove rows.map(row => row.readings) == addresses.map(address => @readings_in(address))
+  rows
+}
+
+// Whether a row has its bin's count, and an output only where that bin has the evidence for one.
+spec fn Curve.is_true_row(self, row: Row) -> Bool {
+  bin = @bins.get(row.region.address) else return false
+  row.readings == bin.count() and match row.expected {
+    :known(estimate) => row.readings >= @settings.min_readings
+      and bin.spans(row.center)
+      and bin.surrounds(row.center)
+      and not bin.is_off_set_point(@settings.axes, row.center)
+      and bin.estimate(row.center) is some(plain)
+      and identical(estimate.output, plain.output)
+      and not (estimate.standard_error < plain.standard_error)
+    :not_observed => row.readings >= @settings.min_readings
+    :too_few_readings => row.readings < @settings.min_readings
+    :out_of_range => false
+  }
+}
 
 fn Curve.row_at(self, address: Address) -> Row {
+  claim result.region.address == address and result.readings == @readings_in(address)
+  claim if @bins.has(address) { @is_true_row(result) }
+  claim result.region.has_edges_of(@settings.axes)
+
   region = region_at(@settings.axes, address)
   center = region.intervals.map(interval => interval.center())
   expected = @expected_in(address, center)

@@ -221,8 +221,18 @@ Region is Shown {
   }
 }
 
+// Whether each interval is that of the bin at the region's address.
+internal spec fn Region.has_edges_of(self, axes: [Axis]) -> Bool {
+  @intervals.size == axes.size and axes.size <= @address.size and every i, axis in axes {
+    0 <= @address[i] < axis.edges.size - 1
+      and identical(@intervals[i].low, axis.edges[@address[i]])
+      and identical(@intervals[i].high, axis.edges[@address[i] + 1])
+  }
+}
+
 pub fn region_at(axes: [Axis], address: Address) -> Region {
   claim result.address == address
+  claim result.has_edges_of(axes)
 
   var intervals = List<Interval>()
   for i, axis in axes {
