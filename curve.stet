@@ -180,17 +180,27 @@ pub fn Curve.rows(self) -> List<Row> {
   }
 
   addresses = @bins.keys().sorted()
-  proof permutation_distinct(addresses, @bins.keys(), address => address)
-  prove every j in 0..addresses.size {
-    every i in 0..j { addresses[i] < addresses[j] }
-  }
-
-  proof permutation_sum(addresses, @bins.keys(), address => @readings_in(address))
-  prove @bins.keys().map(address => @readings_in(address)) == @bins.values().map(bin => bin.count())
-  prove @bins.keys().sum(address => @readings_in(address)) == @tally.binned
+  proof covers_each_bin_once(self, addresses)
   rows = addresses.map(address => @row_at(address))
   prove rows.map(row => row.readings) == addresses.map(address => @readings_in(address))
   rows
+}
+
+proof fn covers_each_bin_once(curve: Curve, addresses: [Address]) {
+  spec keys = curve.bins.keys()
+
+  require identical(addresses, keys.sorted())
+
+  claim addresses.sum(address => curve.readings_in(address)) == curve.tally.binned
+  claim every j in 0..addresses.size {
+    every i in 0..j { addresses[i] < addresses[j] }
+  }
+
+  permutation_distinct(addresses, keys, address => address)
+  permutation_sum(addresses, keys, address => curve.readings_in(address))
+  prove keys.map(address => curve.readings_in(address))
+    == curve.bins.values().map(bin => bin.count())
+  prove keys.sum(address => curve.readings_in(address)) == curve.tally.binned
 }
 
 // Whether a row has its bin's count, and an output only where that bin has the evidence for one.
