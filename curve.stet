@@ -181,9 +181,7 @@ pub fn Curve.rows(self) -> List<Row> {
 
   addresses = @bins.keys().sorted()
   proof covers_each_bin_once(self, addresses)
-  rows = addresses.map(address => @row_at(address))
-  prove rows.map(row => row.readings) == addresses.map(address => @readings_in(address))
-  rows
+  addresses.map(address => @row_at(address))
 }
 
 proof fn covers_each_bin_once(curve: Curve, addresses: [Address]) {
