@@ -1,7 +1,7 @@
 # Notes
 
 ## Open questions about the spec
-- The table was asked to give an output at each bin's center, but SPEC.md says that a curve is never extended. So a row whose center wasn't observed has no output, however many readings it has, and says `not_observed`. A machine that stays at set points away from the centers gets few outputs. Should such a row also give the output at its bin's average conditions?
+None.
 
 ## What must always hold
 1. Every reading is counted exactly once: as binned, unsteady or out of range.
@@ -54,5 +54,5 @@
 - A skipped curve has no shortfall, and its share left out is 1. With no bins, that goes for every curve, and the baseline's share is 1 too.
 - A rate needs three shortfalls, and weights them equally. The verdict is `unclear` unless the rate is further from zero than Student's t (two-sided, 95%) times its standard error, and the line moves by more than 1e-9 of the expected output's size from the first shortfall to the last.
 - A trend fails for an empty list, times that don't strictly rise, a limit that isn't from 0 to 1, or settings that a comparison would refuse, and reports the first of those that applies. Curves that would be skipped are checked too. A failure about one curve gives its index in the list, from 0, as a join's does.
-- A table has a row for each bin with a reading, in the grid's order. A row gives what `expected` does at the bin's center, with the same refusals and the same allowance for noise. A thin bin is `too_few_readings`, whether or not its center was observed.
+- A table has a row for each bin with a reading, in the grid's order. A row gives only what `expected` does at the bin's center, with the same refusals and the same allowance for noise, so a full bin can have no output. A thin bin is `too_few_readings`, whether or not its center was observed.
 - A center is halfway between its edges, as the decimal that a person would write. So from 0.1 to 0.2 it's 0.15, and readings at 0.15 have observed it. If there's no number between two edges, it's the lower one.
