@@ -52,3 +52,8 @@ pub fn estimate_at(curve: Curve, conditions: [F64]) -> Estimate {
 pub fn on_day(day: Int, take curve: Curve) -> TimedCurve {
   TimedCurve { time: Moment.epoch() + 24h * day, curve }
 }
+
+// The flow has one bin, from 40 to 50.
+pub fn one_bin(noise: F64 = 0.0) -> Settings {
+  pump_settings([Axis.new("flow", [40.0, 50.0], tolerance: 1.0, noise: noise)])
+}

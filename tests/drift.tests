@@ -1,0 +1,33 @@
+// Trends of a pump whose demand drifts from week to week.
+
+import responsecurve { Curve, TimedCurve, follow }
+import ./helpers { learn, on_day, one_bin }
+
+// The true flow cycles around this level, and the meter reads high and low by turns, by its noise.
+fn at_level(level: F64, noise: F64, draw: fn(F64) -> F64) -> Curve {
+  learn(
+    one_bin(noise),
+    List.filled_by(600, i => {
+      flow = level + F64(i % 3 - 1)
+      [flow + [noise, -noise][i % 2], draw(flow)]
+    }),
+  )
+}
+
+// Each week the level moves on from 45 by `drift`, and the draw rises by `wear`.
+fn eight_weeks(drift: F64, wear: F64, noise: F64, draw: fn(F64) -> F64) -> List<TimedCurve> {
+  List.filled_by(8, i => {
+    week = F64(i + 1)
+    on_day(7 * i, at_level(45.0 + drift * week, noise, flow => draw(flow) + wear * week))
+  })
+}
+
+fn cubic(flow: F64) -> F64 { flow.powi(3) / 10_000.0 }
+
+test "a slight bend doesn't get a healthy pump a verdict" {
+  baseline = at_level(45.0, 0.0, cubic)
+  trend = follow(baseline, eight_weeks(0.1, 0.0, 0.0, cubic))
+  expect trend.rate is some(rate) and rate.per_day.is_near(-0.000174, 5e-7)
+  expect trend.verdict == :unclear
+  expect follow(baseline, eight_weeks(0.1, 0.05, 0.0, cubic)).verdict == :worsening
+}
