@@ -84,6 +84,11 @@ pub fn follow(baseline: Curve, later: [TimedCurve], max_share_left_out: F64) -> 
       and (result.rate is not none or result.verdict == :unclear)
   }
 
+  // Nor does a line that hardly moves, however straight it is.
+  claim if succeeds and result.verdict != :unclear {
+    result.rate is some(rate) and moves_by_over(0.001, rate, result.entries)
+  }
+
   if later.is_empty() { fail :no_curves }
   for i in 1..later.size {
     if later[i].time <= later[i - 1].time { fail :time_not_rising(i) }
@@ -150,4 +155,15 @@ fn judge(entries: [TrendEntry]) -> (Rate?, Verdict) {
 
   rate = rate_of(samples) else return (none, :unclear)
   (rate, rate.verdict(days_between(samples[0], samples[samples.size - 1]), expected))
+}
+
+// Whether the line moves by more than this share of the expected output's size, from the first
+// shortfall to the last.
+spec fn moves_by_over(share: F64, rate: Rate, entries: [TrendEntry]) -> Bool {
+  measured = entries.filter(entry => entry.shortfall is not none)
+  first = measured.first() else return false
+  last = measured.last() else return false
+  days = (last.time - first.time).float_seconds() / 86_400.0
+  last.shortfall is some(shortfall)
+    and (rate.per_day * days).abs() > share * shortfall.expected.abs()
 }

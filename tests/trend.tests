@@ -1,3 +1,4 @@
+import random
 import responsecurve { Curve, Direction, Output, Settings, TimedCurve, Trend, compare, follow }
 import ./helpers { cycle, flow_settings, learn, on_day }
 
@@ -118,6 +119,20 @@ test "the line has to move by over 1e-9 of the output, from the first shortfall 
   (step, verdict) = each((4.9e-9, "unclear"), (5.1e-9, "worsening"))
   outputs = [F64.nan(), 10.0, 10.0 + step, 10.0 + 2.0 * step, F64.nan()]
   expect follow_outputs(outputs).verdict.name == verdict
+}
+
+test "a straight line gets a verdict just if it moves by over a thousandth of the output" (
+  seed: u64,
+) {
+  var rng = random.new(seed)
+  expected = [10.0, -10.0, 3e-7, 4e9][rng.below(4)]
+  share = 0.001 * [0.01, 0.99, 1.01, 100.0][rng.below(4)]
+  move = [-1.0, 1.0][rng.below(2)] * share * expected.abs()
+  days = Set.of([0, 1, 2] + List.filled_by(rng.below(6), _ => rng.below(400))).keys().sorted()
+  span = F64(days[days.size - 1])
+  later = days.map(day => on_day(day, hundreds([(45.0, expected + move * F64(day) / span)])))
+  expect follow(hundreds([(45.0, expected)]), later).verdict
+    == if share < 0.001 { :unclear } else if move > 0.0 { :worsening } else { :improving }
 }
 
 test "a trend needs curves, rising times and a limit from 0 to 1" {
