@@ -52,7 +52,7 @@ None.
 - A trend skips a curve if nothing is compared, or if the share of the baseline's binned readings left out is over the limit. A share that equals the limit isn't over it.
 - A trend's bins are those compared for every curve that isn't skipped, and there are none if all are skipped. The limit applies to each curve alone, so the trend can leave out more than that.
 - A skipped curve has no shortfall, and its share left out is 1. With no bins, that goes for every curve, and the baseline's share is 1 too.
-- A rate needs three shortfalls, and weights them equally. The verdict is `unclear` unless the rate is further from zero than Student's t (two-sided, 95%) times its standard error, and the line moves by more than 1e-9 of the expected output's size from the first shortfall to the last.
-- A trend fails for an empty list, times that don't strictly rise, a limit that isn't from 0 to 1, or settings that a comparison would refuse, and reports the first of those that applies. Curves that would be skipped are checked too. A failure about one curve gives its index in the list, from 0, as a join's does.
+- A rate needs three shortfalls, and weights them equally. The verdict is `unclear` unless the rate is further from zero than Student's t (two-sided, 95%) times its standard error, and the line moves, from the first shortfall to the last, by more than a share of the expected output's size. That share is 0.001 unless I choose another, and never counts as less than 1e-9, for rounding.
+- A trend fails for an empty list, times that don't strictly rise, a limit or a share that isn't from 0 to 1, or settings that a comparison would refuse, and reports the first of those that applies. Curves that would be skipped are checked too. A failure about one curve gives its index in the list, from 0, as a join's does.
 - A table has a row for each bin with a reading, in the grid's order. A row gives only what `expected` does at the bin's center, with the same refusals and the same allowance for noise, so a full bin can have no output. A thin bin is `too_few_readings`, whether or not its center was observed.
 - A center is halfway between its edges, as the decimal that a person would write. So from 0.1 to 0.2 it's 0.15, and readings at 0.15 have observed it. If there's no number between two edges, it's the lower one.

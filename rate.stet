@@ -44,9 +44,14 @@ fn centered(values: [F64]) -> List<F64> {
   values.map(value => value - mean)
 }
 
-// Judges a rate that was measured over this many days, for a machine with this expected output.
-pub fn Rate.verdict(self, days: F64, expected: F64) -> Verdict {
-  if (@per_day * days).abs() <= negligible_share * expected.abs() { return :unclear }
+// Judges a rate that was measured over this many days, for a machine with this expected output. The
+// line has to move by more than `min_share` of that.
+pub fn Rate.verdict(self, days: F64, expected: F64, min_share: F64 = 0.0) -> Verdict {
+  move = (@per_day * days).abs()
+  if not [min_share, negligible_share].all(share => move > share * expected.abs()) {
+    return :unclear
+  }
+
   margin = @critical_t * @standard_error
   if @per_day > margin { :worsening } else if @per_day < -margin { :improving } else { :unclear }
 }

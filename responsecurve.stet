@@ -75,10 +75,16 @@ pub type Verdict = rate.Verdict
 pub type InvalidTrend = trend.InvalidTrend
 
 // Measures each later curve against the baseline over the same bins, and finds the rate of wear. A
-// curve is skipped if it would leave out more than this share of the baseline's binned readings.
-pub fn follow(baseline: Curve, later: [TimedCurve], max_share_left_out: F64 = 0.5) -> Trend
-    fails InvalidTrend {
+// curve is skipped if it would leave out more than `max_share_left_out` of the baseline's binned
+// readings. The verdict is unclear unless the line moves by more than `min_share_moved` of the
+// expected output's size.
+pub fn follow(
+  baseline: Curve,
+  later: [TimedCurve],
+  max_share_left_out: F64 = 0.5,
+  min_share_moved: F64 = 0.001,
+) -> Trend fails InvalidTrend {
   claim same as trend.follow
 
-  trend.follow(baseline, later, max_share_left_out)
+  trend.follow(baseline, later, max_share_left_out, min_share_moved)
 }

@@ -38,17 +38,22 @@ InvalidTrend is Shown {
     match self {
       :no_curves => "a trend needs at least one later curve"
       :time_not_rising(i) => "the curve at index {i} needs a later time than the one before"
-      :invalid_limit => "the limit on the share left out has to be from 0 to 1"
+      :invalid_limit => "max_share_left_out and min_share_moved each have to be from 0 to 1"
       :different_settings(i) => "the curve at index {i} doesn't have the baseline's settings"
     }
   }
 }
 
-pub fn follow(baseline: Curve, later: [TimedCurve], max_share_left_out: F64) -> Trend
-    fails InvalidTrend {
+pub fn follow(
+  baseline: Curve,
+  later: [TimedCurve],
+  max_share_left_out: F64,
+  min_share_moved: F64,
+) -> Trend fails InvalidTrend {
   claim succeeds
     == (later.size > 0
       and 0.0 <= max_share_left_out <= 1.0
+      and 0.0 <= min_share_moved <= 1.0
       and (every i in 1..later.size { later[i - 1].time < later[i].time })
       and every timed in later { baseline.settings.agrees_with(timed.curve.settings) })
 
@@ -86,7 +91,7 @@ pub fn follow(baseline: Curve, later: [TimedCurve], max_share_left_out: F64) -> 
 
   // Nor does a line that hardly moves, however straight it is.
   claim if succeeds and result.verdict != :unclear {
-    result.rate is some(rate) and moves_by_over(0.001, rate, result.entries)
+    result.rate is some(rate) and moves_by_over(min_share_moved, rate, result.entries)
   }
 
   if later.is_empty() { fail :no_curves }
@@ -94,7 +99,9 @@ pub fn follow(baseline: Curve, later: [TimedCurve], max_share_left_out: F64) -> 
     if later[i].time <= later[i - 1].time { fail :time_not_rising(i) }
   }
 
-  if not (0.0 <= max_share_left_out <= 1.0) { fail :invalid_limit }
+  if not (0.0 <= max_share_left_out <= 1.0 and 0.0 <= min_share_moved <= 1.0) {
+    fail :invalid_limit
+  }
 
   // Only one comparison is held at a time, so the shared bins are measured in a second pass.
   var entries = List<TrendEntry>(), shared: List<Region>? = none
@@ -123,7 +130,7 @@ pub fn follow(baseline: Curve, later: [TimedCurve], max_share_left_out: F64) -> 
     entry.share_left_out = share_outside(bins, later[i].curve)
   }
 
-  (rate, verdict) = judge(entries)
+  (rate, verdict) = judge(entries, min_share_moved)
   Trend { bins, baseline_share_left_out: share_outside(bins, baseline), entries, rate, verdict }
 }
 
@@ -140,13 +147,19 @@ fn share_outside(bins: [Region], curve: Curve) -> F64 {
   Coverage { tally: curve.tally, compared, left_out }.share_left_out()
 }
 
-fn judge(entries: [TrendEntry]) -> (Rate?, Verdict) {
+fn judge(entries: [TrendEntry], min_share_moved: F64) -> (Rate?, Verdict) {
   claim (result.0 is none) == (entries.count(entry => entry.shortfall is not none) < 3)
-  claim result.0 is not none or result.1 == :unclear
+  claim result.1 == :unclear
+    or (result.0 is some(rate) and moves_by_over(min_share_moved, rate, entries))
 
   var samples = List<Sample>(), expected = 0.0
   for done, entry in entries {
     invariant samples.size == entries[..done].count(each => each.shortfall is not none)
+    invariant samples.first()?.time
+      == entries[..done].first_where(each => each.shortfall is not none)?.time
+    invariant if entries[..done].last_where(each => each.shortfall is not none) is some(last) {
+      samples.last()?.time == last.time and identical(last.shortfall?.expected, expected)
+    }
 
     shortfall = entry.shortfall else continue
     samples.push(Sample { time: entry.time, amount: shortfall.amount })
@@ -154,15 +167,17 @@ fn judge(entries: [TrendEntry]) -> (Rate?, Verdict) {
   }
 
   rate = rate_of(samples) else return (none, :unclear)
-  (rate, rate.verdict(days_between(samples[0], samples[samples.size - 1]), expected))
+  (
+    rate,
+    rate.verdict(days_between(samples[0], samples[samples.size - 1]), expected, min_share_moved),
+  )
 }
 
 // Whether the line moves by more than this share of the expected output's size, from the first
 // shortfall to the last.
 spec fn moves_by_over(share: F64, rate: Rate, entries: [TrendEntry]) -> Bool {
-  measured = entries.filter(entry => entry.shortfall is not none)
-  first = measured.first() else return false
-  last = measured.last() else return false
+  first = entries.first_where(entry => entry.shortfall is not none) else return false
+  last = entries.last_where(entry => entry.shortfall is not none) else return false
   days = (last.time - first.time).float_seconds() / 86_400.0
   last.shortfall is some(shortfall)
     and (rate.per_day * days).abs() > share * shortfall.expected.abs()

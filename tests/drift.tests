@@ -29,5 +29,7 @@ test "a slight bend doesn't get a healthy pump a verdict" {
   trend = follow(baseline, eight_weeks(0.1, 0.0, 0.0, cubic))
   expect trend.rate is some(rate) and rate.per_day.is_near(-0.000174, 5e-7)
   expect trend.verdict == :unclear
+  expect follow(baseline, eight_weeks(0.1, 0.0, 0.0, cubic), min_share_moved: 0.0005).verdict
+    == :improving
   expect follow(baseline, eight_weeks(0.1, 0.05, 0.0, cubic)).verdict == :worsening
 }

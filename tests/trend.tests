@@ -84,11 +84,16 @@ test "a curve with nothing to compare is skipped whatever the limit" {
 }
 
 // The baseline's output is 10, and a curve comes every ten days.
-fn follow_outputs(outputs: [F64], better: Direction = :lower) -> Trend {
+fn follow_outputs(
+  outputs: [F64],
+  better: Direction = :lower,
+  min_share_moved: F64 = 0.001,
+) -> Trend {
   settings = Settings { ..flow_settings(), output: Output { better } }
   follow(
     hundreds([(45.0, 10.0)], settings),
     List.filled_by(outputs.size, i => on_day(10 * i, hundreds([(45.0, outputs[i])], settings))),
+    min_share_moved: min_share_moved,
   )
 }
 
@@ -118,7 +123,7 @@ test "three of those curves aren't enough to tell" {
 test "the line has to move by over 1e-9 of the output, from the first shortfall to the last" {
   (step, verdict) = each((4.9e-9, "unclear"), (5.1e-9, "worsening"))
   outputs = [F64.nan(), 10.0, 10.0 + step, 10.0 + 2.0 * step, F64.nan()]
-  expect follow_outputs(outputs).verdict.name == verdict
+  expect follow_outputs(outputs, min_share_moved: each(0.0, 1e-12)).verdict.name == verdict
 }
 
 test "a straight line gets a verdict just if it moves by over a thousandth of the output" (
@@ -141,6 +146,12 @@ test "a trend needs curves, rising times and a limit from 0 to 1" {
   expect follow(curve, [0, 7, 7].map(day => on_day(day, curve))) fails :time_not_rising(2)
   expect follow(curve, [7, 0].map(day => on_day(day, curve))) fails :time_not_rising(1)
   expect follow(curve, weeks([3]), each(-0.1, 1.1, F64.nan())) fails :invalid_limit
+}
+
+test "the share that the line has to move by is from 0 to 1" {
+  expect follow_outputs([10.0], min_share_moved: each(-0.1, 1.5, F64.nan())) fails :invalid_limit
+  expect follow_outputs([10.0, 15.0, 20.0], min_share_moved: 1.0).verdict == :unclear
+  expect follow_outputs([10.0, 16.0, 22.0], min_share_moved: 1.0).verdict == :worsening
 }
 
 test "every curve needs settings that a comparison accepts, even one with no readings" {
