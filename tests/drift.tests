@@ -1,7 +1,9 @@
 // Trends of a pump whose demand drifts from week to week.
 
-import responsecurve { Curve, TimedCurve, Trend, follow }
-import ./helpers { learn, on_day, one_bin }
+import math
+import random
+import responsecurve { Axis, Curve, Learner, TimedCurve, Trend, Verdict, follow }
+import ./helpers { learn, on_day, one_bin, pump_settings }
 
 // The true flow cycles around this level, and the meter reads high and low by turns, by its noise.
 fn at_level(level: F64, noise: F64, draw: fn(F64) -> F64) -> Curve {
@@ -52,4 +54,97 @@ test "a noisy meter doesn't get a healthy pump a verdict when demand drifts" {
 test "clear wear still gets its verdict" {
   (drift, wear) = each((0.1, 0.05), (-0.1, 0.05), (0.0, 0.005))
   expect follow_noisy(drift, wear, each(0.001, 0.0)).verdict == :worsening
+}
+
+// Each condition has a sensor with this much noise, and adds this slope times itself to the draw.
+// It runs at 1 either side of its level, in one bin or in two, and may move with the first one.
+data Plant { noises: List<F64>, slopes: List<F64>, bins: Int, is_coupled: Bool }
+
+fn Plant.random(edit rng: random.Rng) -> Plant {
+  size = 1 + rng.below(2)
+  Plant {
+    noises: List.filled_by(size, i => [0.1, 0.25, 0.4, 0.0][rng.below(3 + i)]),
+    slopes: List.filled_by(size, _ => [0.2, -0.2, 3.0][rng.below(3)]),
+    bins: 1 + rng.below(2),
+    is_coupled: rng.chance(0.3),
+  }
+}
+
+// Every combination of true conditions and sensor errors comes once, so nothing is left to chance.
+fn Plant.week(self, levels: [F64], wear: F64) -> Curve {
+  axes = @noises.map(noise => Axis.new("x", [40.0, 50.0, 60.0], 1.0, noise))
+  learn(
+    pump_settings(axes),
+    List.filled_by(36 * @bins, step => {
+      first = F64(step % 3 - 1) + 10.0 * F64(step / 36)
+      second = F64(step / 3 % 3 - 1) + if @is_coupled { F64(step % 3 - 1) } else { 0.0 }
+      truth = List.filled_by(axes.size, i => levels[i] + [first, second][i])
+      errors = [[1.0, -1.0][step / 9 % 2], [1.0, -1.0][step / 18 % 2]]
+      draw = math.dot(@slopes, truth) + wear
+      List.filled_by(axes.size, i => truth[i] + @noises[i] * errors[i]) + [draw]
+    }),
+  )
+}
+
+test "no course of demand gets a healthy machine a verdict, or hides clear wear" (seed: u64) {
+  var rng = random.new(seed), day = 0
+  plant = Plant.random(edit rng)
+  baseline = plant.week(plant.noises.map(_ => 45.0), 0.0)
+  starts = plant.noises.map(_ => 44.7 + 0.6 * rng.float())
+  drifts = plant.noises.map(_ => 0.6 * rng.float() - 0.3)
+  (weeks, power) = (4 + rng.below(6), [0.5, 1.0, 1.0, 2.0][rng.below(4)])
+  var healthy = List<TimedCurve>(), worn = List<TimedCurve>()
+  for _ in 0..weeks {
+    day += 5 + rng.below(5)
+    time = F64(day) / F64(9 * weeks)
+    levels = List.filled_by(starts.size, i => starts[i] + drifts[i] * time.pow(power))
+    healthy.push(on_day(day, plant.week(levels, 0.0)))
+    worn.push(
+      on_day(day, plant.week(levels, time * math.sum_of(plant.slopes, slope => slope.abs())))
+    )
+  }
+
+  trend = follow(baseline, healthy, min_share_moved: 0.0)
+  expect trend.bins.size == plant.bins and trend.rate is not none and trend.verdict == :unclear
+  expect follow(baseline, worn, min_share_moved: 0.0).verdict == :worsening
+}
+
+// Every shortfall is off by 0.017 kW, but by the same each week, so that can't have caused a rate.
+test "demand that stays away from the baseline's doesn't hide slight wear" {
+  later = List.filled_by(
+    8,
+    i => on_day(7 * i, at_level(46.0, 0.25, flow => straight(flow) + 0.002 * F64(i))),
+  )
+  expect follow(at_level(45.0, 0.25, straight), later).verdict == :worsening
+}
+
+// A week of 1,000 visits, each of 20 readings at a flow that's drawn from around this average.
+fn busy_week(average: F64, wear: F64, edit rng: random.Rng) -> Curve {
+  var learner = Learner.new(pump_settings([Axis.even("flow", 30.0, 80.0, 10, 1.0, noise: 0.25)]))
+  for _ in 0..1000 {
+    flow = average + 3.0 * rng.normal()
+    for _ in 0..20 {
+      draw = straight(flow) + wear + 0.05 * rng.normal()
+      _ = learner.add(Moment.epoch(), [flow + 0.25 * rng.normal()], draw)
+    }
+  }
+
+  learner.freeze()
+}
+
+test "with random noise and many bins, rising demand gets no verdict, and slight wear does" {
+  set_time_limit(120s)
+  (wear, share, verdict) = each((0.0, 0.0, Verdict.unclear), (0.005, 0.001, :worsening))
+  var rng = random.new(1), right = 0
+  for _ in 0..10 {
+    baseline = busy_week(52.0, 0.0, edit rng)
+    later = List.filled_by(12, i => {
+      week = F64(i + 1)
+      on_day(7 * i, busy_week(52.0 + 0.25 * week, wear * week, edit rng))
+    })
+
+    if follow(baseline, later, min_share_moved: share).verdict == verdict { right += 1 }
+  }
+
+  expect right >= 9
 }
