@@ -8,7 +8,7 @@ None.
 2. A reading that's taken before the machine has settled never shapes the curve.
 3. I'm never given an expected output for conditions beyond those that were observed.
 4. A comparison uses only bins with enough evidence on both sides, and tells me the share that it left out.
-5. Once I've stated my sensors' noise, running the same machine under other conditions doesn't look like wear, within README.md's limits, and real wear at the same set point still shows.
+5. Once I've stated my sensors' noise, running the same machine under other conditions doesn't look like wear, in a comparison or a trend, within README.md's limits, and real wear at the same set point still shows.
 6. A frozen baseline never changes.
 7. A bin is listed as needing data exactly when it has too few readings to be used.
 8. Curves are compared only if every axis agrees, but for the rounding of edges.
@@ -53,6 +53,7 @@ None.
 - A trend's bins are those compared for every curve that isn't skipped, and there are none if all are skipped. The limit applies to each curve alone, so the trend can leave out more than that.
 - A skipped curve has no shortfall, and its share left out is 1. With no bins, that goes for every curve, and the baseline's share is 1 too.
 - A rate needs three shortfalls, and weights them equally. The verdict is `unclear` unless the rate is further from zero than Student's t (two-sided, 95%) times its standard error, and the line moves, from the first shortfall to the last, by more than a share of the expected output's size. That share is 0.001 unless I choose another, and never counts as less than 1e-9, for rounding.
+- A rate's standard error comes from the shortfalls' scatter, and is widened by the rate that flattened slopes could cause. That's added up over conditions and bins as if they all went the same way. A flattening that's the same in every shortfall adds nothing. Noise never changes the rate itself.
 - A trend fails for an empty list, times that don't strictly rise, a limit or a share that isn't from 0 to 1, or settings that a comparison would refuse, and reports the first of those that applies. Curves that would be skipped are checked too. A failure about one curve gives its index in the list, from 0, as a join's does.
 - A table has a row for each bin with a reading, in the grid's order. A row gives only what `expected` does at the bin's center, with the same refusals and the same allowance for noise, so a full bin can have no output. A thin bin is `too_few_readings`, whether or not its center was observed.
 - A center is halfway between its edges, as the decimal that a person would write. So from 0.1 to 0.2 it's 0.15, and readings at 0.15 have observed it. If there's no number between two edges, it's the lower one.

@@ -261,7 +261,7 @@ fn pulls_on(curve: Curve, bins: [ComparedBin], total_weight: F64) -> Pulls {
   length = period_length(curve.tally.binned)
   var pulls = Pulls {}
   for entry in bins {
-    bin = curve.bins.get(entry.region.address) else panic("a compared bin is on both sides")
+    bin = curve.compared_bin(entry.region.address)
     pulls.add(bin.pulls(entry.conditions, length), F64(entry.weight) / total_weight)
   }
 

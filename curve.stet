@@ -117,6 +117,11 @@ internal fn Curve.usable_bin(self, address: Address) -> read Bin? {
   if bin.count() >= @settings.min_readings { bin } else { none }
 }
 
+// Returns a bin that a comparison with this curve has used.
+internal fn Curve.compared_bin(self, address: Address) -> read Bin {
+  @bins.get(address) else panic("a compared bin is on both sides")
+}
+
 // `not_observed` means that the bin has enough readings, but these conditions lie beyond them, or
 // away from their only set point.
 pub type Expectation = known(Estimate) | out_of_range | too_few_readings | not_observed

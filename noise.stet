@@ -32,8 +32,8 @@ pub fn is_off_set_point(moments: Moments, condition: Int, noise: F64, value: F64
 
 // What one sensor's noise does to a bin's estimate, at some conditions.
 // - `slope` is how steep the output may really be, along that condition.
-// - `offset` is the sensor's average error in the readings that seemed to be there. Those that
-//   seemed high mostly were less so. More readings don't shrink it.
+// - `offset` is the sensor's average error in the readings that seemed to be there, with its sign.
+//   Those that seemed high mostly were less so. More readings don't shrink it.
 // - `jitter` is the standard error of the bin's average condition, less what its scatter shows.
 pub data Blur { slope: F64, offset: F64, jitter: F64 }
 
@@ -58,10 +58,10 @@ fn blur_of(moments: Moments, axes: [Axis], condition: Int, conditions: [F64]) ->
   all = List.filled_by(axes.size, i => i)
   own = own_part(moments, condition, all.filter(i => i != condition), conditions) else alone
   share = noise_share(own, noise)
-  offset = share * own.distance.abs()
+  offset = share * own.distance
   slope = if all.all(i => has_one_set_point(moments, i, axes[i].noise)) {
     0.0  // The machine never moved, so its slopes are only chance.
-  } else if offset <= max_unseen_move * noise {
+  } else if offset.abs() <= max_unseen_move * noise {
     unflattened_slope(own, noise)
   } else {
     // If conditions moved together, the fit may have given this one's effect to the others.
@@ -80,7 +80,7 @@ fn unflattened_slope(part: OwnPart, noise: F64) -> F64 {
 
 // Widens the standard error to cover the flattening. Not even rounding may narrow it.
 pub fn widen(estimate: Estimate, blurs: [Blur]) -> Estimate {
-  flattening = math.sum_of(blurs, blur => blur.slope * blur.offset)
+  flattening = math.sum_of(blurs, blur => blur.slope * blur.offset.abs())
   plain = estimate.standard_error
   Estimate { ..estimate, standard_error: max(plain, plain.hypot(flattening)) }
 }
@@ -98,6 +98,23 @@ pub fn Errors.add_blurs(edit self, before: [Blur], after: [Blur]) {
     other = after[i]
     slope = max(one.slope, other.slope)
     @random = @random.hypot(slope * one.jitter.hypot(other.jitter))
-    @flattening += slope * (one.offset + other.offset)
+    @flattening += slope * (one.offset.abs() + other.offset.abs())
   }
+}
+
+// How far off a weighted sum of one bin's estimates may be, given the blurs of each. The offsets
+// keep their signs, so that in a rate, one that never changes adds nothing.
+pub fn flattening_of_sum(blurs: [List<Blur>], weights: [F64]) -> F64 {
+  var flattening = 0.0
+  for i in 0..blurs[0].size {
+    var slope = 0.0, offset = 0.0
+    for at, weight in weights {
+      slope = max(slope, blurs[at][i].slope)
+      offset += weight * blurs[at][i].offset
+    }
+
+    flattening += slope * offset.abs()
+  }
+
+  flattening
 }

@@ -23,7 +23,7 @@ pub fn rate_of(samples: [Sample]) -> Rate? {
   if samples.size < 3 { return none }
 
   // Measuring from the first sample keeps the digits that differ, and a level line exactly level.
-  days = centered(samples.map(sample => days_between(samples[0], sample)))
+  days = centered_days(samples)
   amounts = centered(samples.map(sample => sample.amount - samples[0].amount))
   day_squares = math.dot(days, days)
   per_day = math.dot(days, amounts) / day_squares
@@ -33,6 +33,17 @@ pub fn rate_of(samples: [Sample]) -> Rate? {
   freedom = samples.size - 2
   standard_error = misses / (F64(freedom) * day_squares).sqrt()
   Rate { per_day, standard_error, critical_t: critical_t(freedom) }
+}
+
+// The rate is the sum of the samples' amounts, each times its weight.
+pub fn weights_in_rate(samples: [Sample]) -> List<F64> {
+  days = centered_days(samples)
+  day_squares = math.dot(days, days)
+  days.map(day => day / day_squares)
+}
+
+fn centered_days(samples: [Sample]) -> List<F64> {
+  centered(samples.map(sample => days_between(samples[0], sample)))
 }
 
 pub fn days_between(from: Sample, to: Sample) -> F64 {

@@ -3,10 +3,12 @@
 // Comparing them one by one wouldn't do. Each would use its own bins, so a change in demand would
 // look like a change in wear.
 
+import math
 import ./comparison { Comparison, Coverage, LeftOutBin, Shortfall, compare, shortfall_over }
 import ./curve { Curve }
 import ./grid { Region }
-import ./rate { Rate, Sample, Verdict, days_between, rate_of }
+import ./noise { flattening_of_sum }
+import ./rate { Rate, Sample, Verdict, days_between, rate_of, weights_in_rate }
 
 pub data TimedCurve { time: Moment, curve: Curve }
 
@@ -130,7 +132,7 @@ pub fn follow(
     entry.share_left_out = share_outside(bins, later[i].curve)
   }
 
-  (rate, verdict) = judge(entries, min_share_moved)
+  (rate, verdict) = judge(entries, bins, baseline, later, min_share_moved)
   Trend { bins, baseline_share_left_out: share_outside(bins, baseline), entries, rate, verdict }
 }
 
@@ -147,12 +149,18 @@ fn share_outside(bins: [Region], curve: Curve) -> F64 {
   Coverage { tally: curve.tally, compared, left_out }.share_left_out()
 }
 
-fn judge(entries: [TrendEntry], min_share_moved: F64) -> (Rate?, Verdict) {
+fn judge(
+  entries: [TrendEntry],
+  bins: [Region],
+  baseline: Curve,
+  later: [TimedCurve],
+  min_share_moved: F64,
+) -> (Rate?, Verdict) {
   claim (result.0 is none) == (entries.count(entry => entry.shortfall is not none) < 3)
   claim result.1 == :unclear
     or (result.0 is some(rate) and moves_by_over(min_share_moved, rate, entries))
 
-  var samples = List<Sample>(), expected = 0.0
+  var samples = List<Sample>(), curves = List<read Curve>(), expected = 0.0
   for done, entry in entries {
     invariant samples.size == entries[..done].count(each => each.shortfall is not none)
     invariant samples.first()?.time
@@ -163,14 +171,33 @@ fn judge(entries: [TrendEntry], min_share_moved: F64) -> (Rate?, Verdict) {
 
     shortfall = entry.shortfall else continue
     samples.push(Sample { time: entry.time, amount: shortfall.amount })
+    curves.push(later[done].curve)
     expected = shortfall.expected  // It's the baseline's, so it's the same every time.
   }
 
-  rate = rate_of(samples) else return (none, :unclear)
+  var rate = rate_of(samples) else return (none, :unclear)
+  from_noise = rate_from_noise(bins, baseline, curves, weights_in_rate(samples))
+  rate.standard_error = rate.standard_error.hypot(from_noise)
   (
     rate,
     rate.verdict(days_between(samples[0], samples[samples.size - 1]), expected, min_share_moved),
   )
+}
+
+// The rate that the sensors' noise could cause. It flattens each curve's slopes, so a shortfall's
+// error follows demand, and if that drifts, their scatter around a line doesn't show it.
+fn rate_from_noise(bins: [Region], baseline: Curve, curves: [read Curve], weights: [F64]) -> F64 {
+  axes = baseline.settings.axes
+  total = bins.sum(region => baseline.readings_in(region.address))
+  math.sum_of(bins, region => {
+    before = baseline.compared_bin(region.address)
+    conditions = before.mean_conditions()
+    blurs = curves.map(curve => curve.compared_bin(region.address).blurs(axes, conditions))
+
+    // The baseline's own error is in every shortfall alike, but only it may show the slopes.
+    F64(before.count()) / F64(total)
+      * flattening_of_sum(blurs + [before.blurs(axes, conditions)], weights + [0.0])
+  })
 }
 
 // Whether the line moves by more than this share of the expected output's size, from the first

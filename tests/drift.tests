@@ -3,7 +3,7 @@
 import math
 import random
 import responsecurve { Axis, Curve, Learner, TimedCurve, Trend, Verdict, follow }
-import ./helpers { learn, on_day, one_bin, pump_settings }
+import ./helpers { cycle, flow_settings, learn, on_day, one_bin, pump_settings }
 
 // The true flow cycles around this level, and the meter reads high and low by turns, by its noise.
 fn at_level(level: F64, noise: F64, draw: fn(F64) -> F64) -> Curve {
@@ -147,4 +147,39 @@ test "with random noise and many bins, rising demand gets no verdict, and slight
   }
 
   expect right >= 9
+}
+
+// Only the first bin's demand drifts, and it has a quarter of the weight.
+test "a rate's standard error widens by just the rate that the flattening makes" {
+  trend =
+    follow(two_bins(45.0), List.filled_by(8, i => on_day(7 * i, two_bins(45.0 + 0.1 * F64(i)))))
+  expect trend.rate is some(rate)
+    and rate.per_day.is_near(0.000245 / 4.0, 2e-7)
+    and rate.standard_error.is_near(rate.per_day, 1e-12)
+}
+
+fn two_bins(level: F64) -> Curve {
+  learn(
+    flow_settings(noise: 0.25),
+    List.filled_by(240, i => {
+      flow = (if i < 60 { level } else { 55.0 }) + F64(i % 3 - 1)
+      [flow + [0.25, -0.25][i % 2], straight(flow)]
+    }),
+  )
+}
+
+test "the baseline's slope covers later weeks that each stayed at one set point" {
+  later = List.filled_by(8, i => {
+    flow = 45.0 + 0.008 * F64(i)
+    on_day(
+      7 * i,
+      learn(
+        one_bin(0.25),
+        cycle([[flow - 0.25, straight(flow)], [flow + 0.25, straight(flow)]], 30),
+      ),
+    )
+  })
+
+  trend = follow(at_level(45.0, 0.25, straight), later)
+  expect trend.rate is some(rate) and rate.per_day > 0.0002 and trend.verdict == :unclear
 }
