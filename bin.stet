@@ -209,7 +209,7 @@ pub fn Bin.estimate(self, conditions: [F64]) -> Estimate? {
 
   // The fit sees the errors that are brief, and the periods see those that last.
   estimate = fit.estimate(conditions)
-  pulls = @periods.pulls(@periods.length(), @count(), point => fit.pull_of(point, conditions))
+  pulls = fit.pulls(@periods, @periods.length(), conditions)
   Estimate { ..estimate, standard_error: max(estimate.standard_error, pulls.standard_error()) }
 }
 
@@ -220,8 +220,7 @@ pub fn Bin.blurs(self, axes: [Axis], conditions: [F64]) -> List<Blur> {
 
 // Returns how far each period of this length moved the estimate for these conditions.
 pub fn Bin.pulls(self, conditions: [F64], period_length: Int) -> Pulls {
-  fit = Fit.new(@moments)
-  @periods.pulls(period_length, @count(), point => fit.pull_of(point, conditions))
+  Fit.new(@moments).pulls(@periods, period_length, conditions)
 }
 
 // A bin that was saved before bins had outlines has no readings to draw one from. But its moments

@@ -5,6 +5,7 @@
 
 import math
 import ./moments { Moments }
+import ./periods { Period, Periods, Pulls }
 
 // A condition is left out of the fit if the others explain all but this share of its variance,
 // since the rest could be rounding error.
@@ -104,15 +105,34 @@ pub fn Fit.estimate(self, conditions: [F64]) -> Estimate {
   Estimate { output, standard_error, scatter, readings }
 }
 
-// How far a reading at this point moves the estimate for these conditions, by its error.
-pub fn Fit.pull_of(self, point: [F64], conditions: [F64]) -> F64 {
-  own = point[..conditions.size]
-  influence = 1.0 / F64(@moments.count) + math.sum_of(
-    @components,
-    each => @value_of(each, conditions) * @value_of(each, own) / each.squares,
-  )
+// How far the errors in each period of this length moved the estimate for these conditions.
+pub fn Fit.pulls(self, periods: Periods, length: Int, conditions: [F64]) -> Pulls {
+  tilt = @tilt(conditions)
+  periods.pulls(length, @moments.count, period => @pull_of(period, tilt))
+}
 
-  influence * @value_of(@residual, point)
+// An estimate is a weighted average of the outputs. A reading's weight is an equal share, plus this
+// component's value there, which favors the readings that lie toward these conditions.
+fn Fit.tilt(self, conditions: [F64]) -> Component {
+  var weights = List.filled(@moments.means.size, 0.0)
+  for component in @components {
+    slope = @value_of(component, conditions) / component.squares
+    for i, edit weight in weights { weight += slope * component.weights[i] }
+  }
+
+  Component { weights, squares: @leverage(@components, conditions) }
+}
+
+// The total of the weights of a period's readings.
+fn Fit.weight_of(self, period: Period, tilt: Component) -> F64 {
+  F64(period.count) * (1.0 / F64(@moments.count) + @value_of(tilt, period.means))
+}
+
+// The sum of a period's errors, each times its reading's weight.
+fn Fit.pull_of(self, period: Period, tilt: Component) -> F64 {
+  var pull = @weight_of(period, tilt) * @value_of(@residual, period.means)
+  for i, weight in @residual.weights { pull += weight * period.product(i, tilt.weights) }
+  pull
 }
 
 // How many readings it takes to learn as much as from one independent reading. Those that are close

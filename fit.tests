@@ -46,7 +46,27 @@ test "a reading's pull is how far its error moves the estimate" {
   moments = moments_of(points)
   fit = Fit.new(moments)
   moved = fit.estimate([0.9, 1.0]).output - exact
-  expect fit.pull_of(points[0], [0.9, 1.0]).is_near(moved, 0.01 * moved.abs())
+  pull = fit.pull_of(period_of(points[..1]), fit.tilt([0.9, 1.0]))
+  expect pull.is_near(moved, 0.01 * moved.abs())
+}
+
+fn period_of(points: [List<F64>]) -> Period {
+  moments = moments_of(points)
+  size = moments.means.size
+  products = List.filled_by((size - 1) * size, at => moments.deviations.at(at / size, at % size))
+  Period { first: 0, count: points.size, products, means: moments.means }
+}
+
+test "a period's pull is the total of its readings' pulls" (seed: u64) {
+  var rng = random.new(seed)
+  size = 1 + rng.below(4)
+  points = List.filled_by(30, _ => List.filled_by(size + 1, _ => 45.0 + rng.normal()))
+  moments = moments_of(points)
+  fit = Fit.new(moments)
+  tilt = fit.tilt(List.filled_by(size, _ => 45.0 + rng.normal()))
+  own = points[..1 + rng.below(30)]
+  total = math.sum_of(own, point => fit.pull_of(period_of([point]), tilt))
+  expect fit.pull_of(period_of(own), tilt).is_near(total, 1e-9)
 }
 
 test "a plane is recovered from conditions that are correlated" {

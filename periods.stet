@@ -1,4 +1,4 @@
-// Keeps a bin's average point in each of a few long periods, which all of a curve's bins share.
+// Sums up a bin's points in each of a few long periods, which all of a curve's bins share.
 //
 // An error that lasts for many readings doesn't average out as noise does, and it's shared by every
 // bin that the machine visits meanwhile. It shows as a difference between one period and another.
@@ -16,12 +16,46 @@ pub fn period_length(readings: Int) -> Int {
 }
 
 // `first` is the position, among the curve's binned readings, of the first of these `count`.
-pub data Period { first: Size, count: Size, means: List<F64> }
+//
+// `products` says at which conditions the period's errors fell. It has a row for each condition,
+// with the sum of its products with each variable, all measured from the means. The rows are laid
+// end to end, since a bin has many periods. It's none for a single point, and in older saves.
+pub data Period { first: Size, count: Size, products: List<F64>? = none, means: List<F64> }
 
-fn Period.absorb(edit self, means: [F64], count: Size) {
+// Takes in this many points, which are all at `means`.
+fn Period.add(edit self, means: [F64], count: Size) {
+  size = means.size
+  share = F64(count) / F64(@count + count)
+  var products = @products.take() else List.filled((size - 1) * size, 0.0)
+  for i in 0..size - 1 {
+    weighted = (means[i] - @means[i]) * F64(@count) * share
+    for j, mean in means { products[i * size + j] += weighted * (mean - @means[j]) }
+  }
+
+  @products = products
   @count += count
-  share = F64(count) / F64(@count)
   for i, edit mean in @means { mean += (means[i] - mean) * share }
+}
+
+fn Period.absorb(edit self, other: Period) {
+  @add(other.means, other.count)
+  if edit @products is some(products) and other.products is some(more) {
+    for at, edit sum in products { sum += more[at] }
+  }
+}
+
+// The sum of the products of one variable and a weighted sum of the conditions.
+pub fn Period.product(self, variable: Int, weights: [F64]) -> F64 {
+  products = @products else return 0.0
+  var sum = 0.0
+  for i in 0..@means.size - 1 { sum += weights[i] * products[i * @means.size + variable] }
+  sum
+}
+
+fn Period.is_sound(self, size: Int) -> Bool {
+  if @means.size != size or not @means.all(x => x.is_finite()) { return false }
+  products = @products else return true
+  products.size == (size - 1) * size and products.all(x => x.is_finite())
 }
 
 // The periods are in order, and only those with a reading are kept.
@@ -35,7 +69,7 @@ pub fn Periods.empty() -> Periods { Periods {} }
 pub fn Periods.add(edit self, position: Size, point: [F64]) {
   length = period_length(position + 1)
   if edit @list.last() is some(last) and last.first / length == position / length {
-    return last.absorb(point, 1)
+    return last.add(point, 1)
   }
 
   @list.push(Period { first: position, count: 1, means: copy point })
@@ -46,15 +80,13 @@ pub fn Periods.add(edit self, position: Size, point: [F64]) {
 // merge all that it could, a short curve that's joined in front of a long one would always land in
 // its first period, and in time that would hold nearly everything.
 pub fn Periods.push(edit self, take period: Period) {
-  if edit @list.last() is some(last) and last.first == period.first {
-    return last.absorb(period.means, period.count)
-  }
+  if edit @list.last() is some(last) and last.first == period.first { return last.absorb(period) }
 
   @list.push(period)
   if @list.size > max_periods {
     at = @shortest_pair() else panic("there are more periods than lengths, so two share one")
     next = @list.remove(at + 1)
-    @list[at].absorb(next.means, next.count)
+    @list[at].absorb(next)
   }
 }
 
@@ -78,7 +110,7 @@ fn Periods.shortest_pair(self) -> Int? {
 fn Periods.merge(edit self, length: Int) {
   for period in replace(edit @list, []) {
     if edit @list.last() is some(last) and last.first / length == period.first / length {
-      last.absorb(period.means, period.count)
+      last.absorb(period)
     } else {
       @list.push(period)
     }
@@ -95,7 +127,7 @@ pub fn Periods.is_sound(self, size: Int, count: Int, binned: Int) -> Bool {
     and @list.map(period => period.first).is_sorted()
     and @list.sum(period => period.count) <= count
     and @list.all(period => period.count >= 1 and period.first + period.count <= binned)
-    and @list.all(period => period.means.size == size and period.means.all(x => x.is_finite()))
+    and @list.all(period => period.is_sound(size))
 }
 
 // The positions, in order, at which a curve's binned readings divide without splitting a period.
@@ -133,11 +165,11 @@ pub fn Pulls.standard_error(self) -> F64 {
   total
 }
 
-// Adds up the pull of each reading, over periods of this length, for a bin with `count` readings.
-pub fn Periods.pulls(self, length: Int, count: Int, pull_of: fn([F64]) -> F64) -> Pulls {
+// Adds up the pulls over periods of this length, for a bin with `count` readings.
+pub fn Periods.pulls(self, length: Int, count: Int, pull_of: fn(Period) -> F64) -> Pulls {
   var pulls = Pulls {}, counts = [0; max_periods]
   for period in @list {
-    pulls.amounts[period.first / length] += F64(period.count) * pull_of(period.means)
+    pulls.amounts[period.first / length] += pull_of(period)
     counts[period.first / length] += period.count
   }
 

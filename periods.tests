@@ -3,6 +3,8 @@ import random
 
 expect [0, 16, 17, 32, 33].map(readings => period_length(readings)) == [1, 1, 2, 2, 4]
 
+fn total_of(period: Period) -> F64 { F64(period.count) * period.means[0] }
+
 test "each period pulls by the total of its own points, however they were merged" (seed: u64) {
   var rng = random.new(seed), periods = Periods.empty(), points = List<(Int, F64)>()
   readings = 1 + rng.below(600)
@@ -16,7 +18,7 @@ test "each period pulls by the total of its own points, however they were merged
   }
 
   length = period_length(readings)
-  for i, amount in periods.pulls(length, points.size, point => point[0]).amounts {
+  for i, amount in periods.pulls(length, points.size, total_of).amounts {
     own = points.filter(each => each.0 / length == i).map(each => each.1)
     others_share = 1.0 - F64(own.size) / F64(points.size)
     expected = if own.size == points.size { 0.0 } else { math.sum(own) / others_share.sqrt() }
@@ -53,11 +55,28 @@ test "pushed periods stay bounded and sound, and each pulls by its own readings"
   }
 
   length = period_length(position)
-  expect periods
-    .pulls(length, 1 << 50, point => point[0])
+  expect periods.pulls(length, 1 << 50, total_of)
     .standard_error()
-    .is_near(
-      Periods { list: pushed }.pulls(length, 1 << 50, point => point[0]).standard_error(),
-      1e-9,
+    .is_near(Periods { list: pushed }.pulls(length, 1 << 50, total_of).standard_error(), 1e-9)
+}
+
+test "a period's products are those of its own points, however they were merged" (seed: u64) {
+  var rng = random.new(seed), added = Periods.empty(), pushed = Periods.empty()
+  points: List<List<F64>> =
+    List.filled_by(1 + rng.below(300), _ => [1e6 + rng.normal(), rng.normal(), rng.normal()])
+  for position, point in points {
+    added.add(position, point)
+    pushed.push(Period { first: position, count: 1, means: point })
+  }
+
+  weights = [rng.normal(), rng.normal()]
+  for period in added.list + pushed.list {
+    own = points[period.first..period.first + period.count].map(
+      point => List.filled_by(3, i => point[i] - period.means[i])
     )
+    for i in 0..3 {
+      wanted = math.sum_of(own, point => point[i] * math.dot(point[..2], weights))
+      expect period.product(i, weights).is_near(wanted, 1e-6)
+    }
+  }
 }

@@ -61,8 +61,17 @@ test "a curve that was saved without a noise has 0, and is compared with one tha
   expect compare(curve, later).shortfall is some(shortfall) and shortfall.amount == 0.5
 }
 
+// This one has periods, but only their means. It ran at 42, but for every 16th visit at 48, which
+// had a lasting error.
+const no_products: [u8] = embed "earlier/no_products.json"
+
+test "a curve whose periods have only their means answers as it did" {
+  estimate = estimate_at(Curve.from_json(no_products), [48.0])
+  expect estimate.output.is_near(9.6, 1e-9) and estimate.standard_error.is_near(0.006454972, 1e-9)
+}
+
 test "each earlier curve can be joined, to itself or to a new one, and saved" {
-  curve = Curve.from_json(each(one_axis, two_axes, no_periods, no_noise))
+  curve = Curve.from_json(each(one_axis, two_axes, no_periods, no_noise, no_products))
   middle = curve.settings.axes.map(axis => (axis.edges[0] + axis.edges[1]) / 2.0)
   fresh = learn(curve.settings, cycle([middle + [9.0]], 5))
   curves = each([curve, curve], [curve, fresh], [fresh, curve])
@@ -78,6 +87,7 @@ test "each earlier curve is listed, with an output only if it has observed the c
     (two_axes, 8, none),
     (no_periods, 4, 10.0),
     (no_noise, 100, 9.0),
+    (no_products, 32_768, 9.0),
   )
 
   [row] = Curve.from_json(saved).rows() else panic("there should be one row")

@@ -196,6 +196,6 @@ test "a bin's save stays bounded, however many curves are joined" {
   for _ in 0..500 {
     points = List.filled_by(5, _ => List.filled_by(3, _ => rng.float()))
     joined = join([joined, learn(settings, points)])
-    expect joined.to_json().size < 7000
+    expect joined.to_json().size < 9400
   }
 }

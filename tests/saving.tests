@@ -132,6 +132,13 @@ test "periods that are out of order are refused" {
   expect Curve.from_json(swapped.replace("X", "1")) fails InvalidCurve { .. }
 }
 
+test "a period's damaged products are refused" {
+  saved = learn(settings_for(["flow"]), List.filled(17, [41.0, 1.0])).to_json()
+  expect saved.contains(`"products":[0,0]`) and Curve.from_json(saved).to_json() == saved
+  bad = each(`"products":[]`, `"products":[0]`, `"products":[0,0,0]`, `"products":[0,"NaN"]`)
+  expect Curve.from_json(saved.replace(`"products":[0,0]`, bad)) fails InvalidCurve { .. }
+}
+
 test "a damaged outline is refused" {
   saved = learn(settings_for(["flow", "head"]), [[41.0, 1.0, 9.0], [43.0, 2.0, 9.0]]).to_json()
   expect saved.contains("[41,1,43,2]") and Curve.from_json(saved).to_json() == saved
