@@ -43,12 +43,13 @@ None.
 - Curves are compared only if all their settings are equal, noise included, except that edges may differ by a millionth of a bin's width.
 - A mix weights each bin by its number of readings, and not by time. A bin is compared at its average conditions in that mix, and is left out if the other curve hasn't observed those.
 - A standard error is the larger of two: one from the scatter of neighboring readings, and one from the differences between periods. So with only fresh noise, it's about a tenth too large.
+- A period's errors count by how far they move the output at the conditions that are asked about, so a rarer set point is only as certain as its own visits make it. If a period is nearly alone in some part of a bin, its error there can't be seen. It's taken to be like the bin's other lasting errors, and adds at most the scatter of single readings.
 - If no bin can be compared, there's no shortfall, and the share left out is 1, even for a curve with no readings.
 - A saved curve is refused if its counts, shape or ranges don't agree, or if a bin's average for a condition, overall or in a period, is outside the range that the bin has seen. For rounding, it may be outside by 1e-9 of that range plus 1e-15 of its size. A save has no checksum, so any other changed digit in a statistic isn't noticed.
 - A resumed learner waits for the machine to settle, as a new one does.
 - Curves are joined only if their settings are exactly equal, edges included, since a reading on an edge could belong to either bin. Joining also fails for an empty list, or if a count would pass 2^56, which is the most that a curve holds.
 - A joined curve answers as one learner that had binned all the readings would, but for rounding, its standard errors and a busy bin's rim. Thin bins are kept, a curve that's given twice counts twice, and a gap between two curves' readings in one bin is answered for.
-- A joined curve's standard errors cover lasting errors about as well as that learner's, including differences between the curves. Readings that were saved without periods count as one period.
+- A joined curve's standard errors cover lasting errors about as well as that learner's, including differences between the curves. Readings that were saved without periods count as one period. In a period that was saved with only its averages, every reading is taken to be at those.
 - A trend skips a curve if nothing is compared, or if the share of the baseline's binned readings left out is over the limit. A share that equals the limit isn't over it.
 - A trend's bins are those compared for every curve that isn't skipped, and there are none if all are skipped. The limit applies to each curve alone, so the trend can leave out more than that.
 - A skipped curve has no shortfall, and its share left out is 1. With no bins, that goes for every curve, and the baseline's share is 1 too.

@@ -209,8 +209,8 @@ pub fn Bin.estimate(self, conditions: [F64]) -> Estimate? {
 
   // The fit sees the errors that are brief, and the periods see those that last.
   estimate = fit.estimate(conditions)
-  pulls = fit.pulls(@periods, @periods.length(), conditions)
-  Estimate { ..estimate, standard_error: max(estimate.standard_error, pulls.standard_error()) }
+  lasting = fit.lasting_error(@periods, conditions)
+  Estimate { ..estimate, standard_error: max(estimate.standard_error, lasting) }
 }
 
 // Returns what each sensor's noise does to the estimate for these conditions.

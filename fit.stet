@@ -96,7 +96,7 @@ pub fn Fit.estimate(self, conditions: [F64]) -> Estimate {
   require @moments.count >= conditions.size + 2
 
   readings = @moments.count
-  scatter = (@residual.squares / F64(readings - 1 - @components.size)).sqrt()
+  scatter = @scatter()
   leverage = 1.0 / F64(readings) + @leverage(@components, conditions)
 
   // The fit passes through the means, and on it the residual is zero.
@@ -105,10 +105,56 @@ pub fn Fit.estimate(self, conditions: [F64]) -> Estimate {
   Estimate { output, standard_error, scatter, readings }
 }
 
+fn Fit.scatter(self) -> F64 {
+  (@residual.squares / F64(@moments.count - 1 - @components.size)).sqrt()
+}
+
 // How far the errors in each period of this length moved the estimate for these conditions.
 pub fn Fit.pulls(self, periods: Periods, length: Int, conditions: [F64]) -> Pulls {
   tilt = @tilt(conditions)
   periods.pulls(length, @moments.count, period => @pull_of(period, tilt))
+}
+
+// The standard error that's due to lasting errors, for these conditions.
+//
+// The fit follows a period that's nearly alone in some part of the bin, so that period's error
+// doesn't show. It's taken to be like the errors that do, and no larger than a single reading's.
+pub fn Fit.lasting_error(self, periods: Periods, conditions: [F64]) -> F64 {
+  length = periods.length()
+  tilt = @tilt(conditions)
+  unseen = math.sum_of(
+    periods.list.chunks_by(period => period.first / length),
+    run => @unseen_variance(run, tilt),
+  )
+
+  // In the bin's average, where all readings weigh the same, the fit hides the least.
+  count = @moments.count
+  of_total =
+    periods.pulls(length, count, period => F64(period.count) * @value_of(@residual, period.means))
+  hidden = min(of_total.standard_error() * (max(unseen, 0.0) / F64(count)).sqrt(), @scatter())
+  periods.pulls(length, count, period => @pull_of(period, tilt)).standard_error().hypot(hidden)
+}
+
+// How much of an estimate's variance the fit hides by following these periods, if each reading's is
+// 1. That's less the amount that their share of the readings would hide, which `pulls` allows for.
+fn Fit.unseen_variance(self, periods: [Period], tilt: Component) -> F64 {
+  if periods.all(period => period.products is none) { return 0.0 }
+
+  // These add up the readings' weights, and each variable's distance from its mean, times those.
+  var total = 0.0, sums = List.filled(@moments.means.size, 0.0)
+  for period in periods {
+    weight = @weight_of(period, tilt)
+    total += weight
+    for i, edit sum in sums {
+      sum += weight * (period.means[i] - @moments.means[i]) + period.product(i, tilt.weights)
+    }
+  }
+
+  count = F64(@moments.count)
+  followed = total.powi(2) / count
+    + math.sum_of(@components, each => math.dot(each.weights, sums).powi(2) / each.squares)
+  squared_weights = total / count + math.dot(tilt.weights, sums)
+  followed - F64(periods.sum(period => period.count)) / count * squared_weights
 }
 
 // An estimate is a weighted average of the outputs. A reading's weight is an equal share, plus this

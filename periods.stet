@@ -4,6 +4,7 @@
 // bin that the machine visits meanwhile. It shows as a difference between one period and another.
 
 import json { Json }
+import math
 
 // More periods would measure that difference more precisely, but miss the errors that outlast one.
 pub const max_periods = 16
@@ -158,11 +159,12 @@ pub fn Pulls.add(edit self, other: Pulls, share: F64) {
   for i, edit amount in @amounts { amount += share * other.amounts[i] }
 }
 
-// The periods are taken to err independently.
+// The periods are taken to err independently. Scaling keeps tiny squares from vanishing, as a chain
+// of `hypot` would, in a fraction of the time.
 pub fn Pulls.standard_error(self) -> F64 {
-  var total = 0.0
-  for amount in @amounts { total = total.hypot(amount) }
-  total
+  var scale = F64.smallest_normal()
+  for amount in @amounts { scale = max(scale, amount.abs()) }
+  scale * math.sum_of(@amounts, amount => (amount / scale).powi(2)).sqrt()
 }
 
 // Adds up the pulls over periods of this length, for a bin with `count` readings.
