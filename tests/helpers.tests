@@ -1,4 +1,4 @@
-import responsecurve { Axis, Curve, Direction, Estimate, Learner, Output, Settings, TimedCurve }
+import responsecurve { Axis, Comparison, Curve, Direction, Estimate, Learner, Output, Settings, Shortfall, TimedCurve }
 
 // Each axis runs from 0 to 100 in bins of 10, and every reading is steady.
 pub fn settings_for(names: [Str], min_readings: Int = 4, better: Direction = :higher) -> Settings {
@@ -56,4 +56,13 @@ pub fn on_day(day: Int, take curve: Curve) -> TimedCurve {
 // The flow has one bin, from 40 to 50.
 pub fn one_bin(noise: F64 = 0.0) -> Settings {
   pump_settings([Axis.new("flow", [40.0, 50.0], tolerance: 1.0, noise: noise)])
+}
+
+pub fn shortfall_of(comparison: Comparison) -> Shortfall {
+  comparison.shortfall else panic("nothing was compared")
+}
+
+pub fn shows_change(comparison: Comparison) -> Bool {
+  comparison.shortfall is some(shortfall)
+    and shortfall.amount.abs() > 2.0 * shortfall.standard_error
 }

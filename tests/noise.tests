@@ -1,7 +1,7 @@
 import math
 import random
-import responsecurve { Axis, Comparison, Curve, Estimate, Mix, Settings, Shortfall, compare }
-import ./helpers { cycle, estimate_at, learn, pump_settings, sweep }
+import responsecurve { Axis, Curve, Estimate, Mix, Settings, compare }
+import ./helpers { cycle, estimate_at, learn, pump_settings, shortfall_of, shows_change, sweep }
 
 // Each condition has a sensor with this much noise, and adds this slope times itself to the draw.
 data Pump { noises: List<F64>, slopes: List<F64>, wear: F64 = 0.0 }
@@ -20,11 +20,6 @@ fn Pump.watch(self, set_points: [List<F64>], readings: Size, edit rng: random.Rn
   }
 
   learn(pump_settings(axes), points)
-}
-
-fn shows_change(comparison: Comparison) -> Bool {
-  comparison.shortfall is some(shortfall)
-    and shortfall.amount.abs() > 2.0 * shortfall.standard_error
 }
 
 test "a noisy flow meter doesn't make a healthy pump look worn" {
@@ -144,10 +139,6 @@ test "each condition has its own noise and set point" {
   curve = learn(pump_settings(axes), cycle(points, 100))
   expect curve.expected([27.0, 45.06]) is :known(_)
   expect curve.expected([each(25.0, 27.0), 45.07]) is :not_observed
-}
-
-fn shortfall_of(comparison: Comparison) -> Shortfall {
-  comparison.shortfall else panic("nothing was compared")
 }
 
 test "a move to another set point is left out of a comparison" {
