@@ -1,4 +1,6 @@
-import responsecurve { Axis, Comparison, Curve, Direction, Estimate, Learner, Output, Settings, Shortfall, TimedCurve }
+import responsecurve {
+  Axis, Comparison, Curve, Direction, Estimate, Learner, Output, Settings, Shortfall, TimedCurve,
+}
 
 // Each axis runs from 0 to 100 in bins of 10, and every reading is steady.
 pub fn settings_for(names: [Str], min_readings: Int = 4, better: Direction = :higher) -> Settings {
