@@ -38,8 +38,9 @@ None.
 - A bin's outline is thinned whenever it passes 48 readings for each axis, to at most 16 for each. So a learner can stop answering at a bin's rim where it answered before. A bin's own average conditions always count as observed.
 - An axis's noise is 0 unless it's stated, as it is in a curve that was saved before axes had one. One that's negative or isn't finite makes the axis invalid.
 - If a noisy condition's standard deviation among a bin's readings is at most twice its noise, the bin has seen one set point. It then answers only within a quarter of the noise of its average for that condition. Elsewhere it's `not_observed`, or `different_conditions` in a comparison. That standard deviation divides by the number of readings, and may be over by 1e-9 of the noise, for rounding.
+- Such a bin has had a spell elsewhere if that condition's variance is over 1.25 times the noise's, and some reading is over two standard deviations from the average. The quarter of the noise is then multiplied by that ratio of variances, which is at most 4. That reaches the usual set point if the spells were up to 15% of the readings. The spell's own set point is still refused.
 - Noise never changes an output. It widens standard errors by the error that a flattened slope could make. Those errors are added up over conditions and bins as if they all went the same way. A shortfall's also allows for the noise in each side's average conditions.
-- A bin that stayed at one set point in every condition shows no slope. So its estimates' standard errors don't widen, and nor does a shortfall's between two such bins.
+- A bin that stayed at one set point in every condition, with no spell elsewhere, shows no slope. So its estimates' standard errors don't widen, and nor does a shortfall's between two such bins.
 - Curves are compared only if all their settings are equal, noise included, except that edges may differ by a millionth of a bin's width.
 - A mix weights each bin by its number of readings, and not by time. A bin is compared at its average conditions in that mix, and is left out if the other curve hasn't observed those.
 - A standard error is the larger of two: one from the scatter of neighboring readings, and one from the differences between periods. So with only fresh noise, it's about a tenth too large.

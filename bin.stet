@@ -185,7 +185,7 @@ pub fn Bin.surrounds(self, conditions: [F64]) -> Bool {
 // Whether a noisy condition has had only one set point here, and these conditions are away from it.
 pub fn Bin.is_off_set_point(self, axes: [Axis], conditions: [F64]) -> Bool {
   for i, axis in axes {
-    if noise.is_off_set_point(@moments, i, axis.noise, conditions[i]) { return true }
+    if noise.is_off_set_point(@moments, @seen, i, axis.noise, conditions[i]) { return true }
   }
 
   false
@@ -215,7 +215,7 @@ pub fn Bin.estimate(self, conditions: [F64]) -> Estimate? {
 
 // Returns what each sensor's noise does to the estimate for these conditions.
 pub fn Bin.blurs(self, axes: [Axis], conditions: [F64]) -> List<Blur> {
-  noise.blurs_at(@moments, axes, conditions)
+  noise.blurs_at(@moments, @seen, axes, conditions)
 }
 
 // Returns how far each period of this length moved the estimate for these conditions.

@@ -4,6 +4,7 @@
 // than it has, and its slopes come out too flat.
 
 import math
+import ./bin { Span }
 import ./fit { Estimate, OwnPart, own_part }
 import ./grid { Axis }
 import ./moments { Moments }
@@ -15,6 +16,12 @@ const max_set_point_spread = 2.0 + 1e-9
 // A move of up to this share of the noise is too small to tell from none.
 const max_unseen_move = 0.25
 
+// A spell of up to a fifth of the readings moves their average by at most half of the spread that
+// it adds. So unless their variance is over this many times the noise's, that move is too small to
+// see. Such a spell also lies this many standard deviations away, or more.
+const min_spell_variance = 1.25
+const min_spell_distance = 2.0
+
 // A slope that seems flattened by more than this is mostly chance, which correcting would magnify.
 const max_flattening = 0.75
 
@@ -23,11 +30,33 @@ fn has_one_set_point(moments: Moments, condition: Int, noise: F64) -> Bool {
   moments.standard_deviation(condition) <= max_set_point_spread * noise
 }
 
+// Whether a short spell elsewhere may have drawn the condition's average away from its set point.
+fn has_had_spell(moments: Moments, seen: [Span], condition: Int, noise: F64) -> Bool {
+  spread = moments.standard_deviation(condition)
+  mean = moments.means[condition]
+  furthest = max(seen[condition].high - mean, mean - seen[condition].low)
+  spread > min_spell_variance.sqrt() * noise and furthest > min_spell_distance * spread
+}
+
 // Whether this value of a noisy condition is away from the only set point that the readings had.
-pub fn is_off_set_point(moments: Moments, condition: Int, noise: F64, value: F64) -> Bool {
-  noise > 0.0
-    and has_one_set_point(moments, condition, noise)
-    and (value - moments.means[condition]).abs() > max_unseen_move * noise
+pub fn is_off_set_point(
+  moments: Moments,
+  seen: [Span],
+  condition: Int,
+  noise: F64,
+  value: F64,
+) -> Bool {
+  if not (noise > 0.0 and has_one_set_point(moments, condition, noise)) { return false }
+
+  // A spell gives the fit some slope, and then it misses only the noise's share of a move. Limiting
+  // just that part always leaves room for the usual set point.
+  unseen_share = if has_had_spell(moments, seen, condition, noise) {
+    (noise / moments.standard_deviation(condition)).powi(2)
+  } else {
+    1.0
+  }
+
+  unseen_share * (value - moments.means[condition]).abs() > max_unseen_move * noise
 }
 
 // What one sensor's noise does to a bin's estimate, at some conditions.
@@ -38,16 +67,22 @@ pub fn is_off_set_point(moments: Moments, condition: Int, noise: F64, value: F64
 pub data Blur { slope: F64, offset: F64, jitter: F64 }
 
 // Returns a blur for each axis that has noise.
-pub fn blurs_at(moments: Moments, axes: [Axis], conditions: [F64]) -> List<Blur> {
+pub fn blurs_at(moments: Moments, seen: [Span], axes: [Axis], conditions: [F64]) -> List<Blur> {
   var blurs = List<Blur>()
   for i, axis in axes {
-    if axis.noise > 0.0 { blurs.push(blur_of(moments, axes, i, conditions)) }
+    if axis.noise > 0.0 { blurs.push(blur_of(moments, seen, axes, i, conditions)) }
   }
 
   blurs
 }
 
-fn blur_of(moments: Moments, axes: [Axis], condition: Int, conditions: [F64]) -> Blur {
+fn blur_of(
+  moments: Moments,
+  seen: [Span],
+  axes: [Axis],
+  condition: Int,
+  conditions: [F64],
+) -> Blur {
   noise = axes[condition].noise
   error_of_mean = noise / F64(moments.count).sqrt()
   alone = own_part(moments, condition, [], conditions)
@@ -59,7 +94,12 @@ fn blur_of(moments: Moments, axes: [Axis], condition: Int, conditions: [F64]) ->
   own = own_part(moments, condition, all.filter(i => i != condition), conditions) else alone
   share = noise_share(own, noise)
   offset = share * own.distance
-  slope = if all.all(i => has_one_set_point(moments, i, axes[i].noise)) {
+  has_stayed = all.all(i => {
+    has_one_set_point(moments, i, axes[i].noise)
+      and not has_had_spell(moments, seen, i, axes[i].noise)
+  })
+
+  slope = if has_stayed {
     0.0  // The machine never moved, so its slopes are only chance.
   } else if offset.abs() <= max_unseen_move * noise {
     unflattened_slope(own, noise)

@@ -3,7 +3,7 @@
 import math
 import random
 import responsecurve { Axis, Curve, compare, follow }
-import ./helpers { learn, on_day, one_bin, pump_settings, shortfall_of, shows_change }
+import ./helpers { estimate_at, learn, on_day, one_bin, pump_settings, shortfall_of, shows_change }
 
 // The pump runs at each flow for that many readings, and draws this share more than when it was
 // new. The meter reads 0.25 high and low by turns.
@@ -45,6 +45,17 @@ test "a bin that stayed at one set point refuses the next, and a spell doesn't m
   expect with_spell(0).expected([45.2]) is :not_observed
   comparison = compare(with_spell(each(0, 6, 100, 400, 1000)), run([(each(45.2, 46.0), 1000)]))
   expect not shows_change(comparison)
+}
+
+// The flow averages 45.08, and 29% of its variance is noise, so the fit misses that share of a
+// move.
+test "after a spell, a bin answers as far as the fit misses only a quarter of the noise" {
+  baseline = with_spell(400)
+  expect baseline.expected([each(44.86, 45.3, 47.0)]) is :not_observed
+  flow = each(44.87, 45.29)
+  estimate = estimate_at(baseline, [flow])
+  error = (estimate.output - 0.2 * flow).abs()
+  expect error <= 0.0125 and error <= estimate.standard_error
 }
 
 // Each stay is some true conditions, whose sum is the draw, less any wear. It has four readings, in
