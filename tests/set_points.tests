@@ -1,0 +1,67 @@
+// A bin with several conditions, in which the machine has run for long at a few set points.
+
+import random
+import responsecurve { Axis, Curve, Settings, compare, join }
+import ./helpers { estimate_at, learn, pump_settings, shortfall_of }
+
+const five: List<List<F64>> = [
+  [49.0, 41.0, 45.0],
+  [41.0, 41.0, 45.0],
+  [45.0, 46.0, 44.0],
+  [44.0, 42.0, 44.0],
+  [48.0, 47.0, 49.0],
+]
+
+fn one_box(size: Size) -> Settings {
+  pump_settings(List.filled(size, Axis.new("x", [40.0, 50.0], 1.0)))
+}
+
+// The first condition is the flow.
+fn learn_at(conditions: [List<F64>], wear: F64 = 0.0) -> Curve {
+  learn(
+    one_box(conditions[0].size),
+    conditions.map(point => point + [0.2 * point[0] * (1.0 + wear)]),
+  )
+}
+
+fn in_turn(set_points: [List<F64>], readings_each: Size) -> List<List<F64>> {
+  set_points.flat_map(set_point => List.filled(readings_each, set_point))
+}
+
+test "a bin doesn't forget a set point, so wear there shows" {
+  baseline = learn_at(in_turn(five, 200))
+  expect baseline.expected(five[3]) is :known(estimate) and estimate.output.is_near(8.8, 1e-9)
+  worn = learn_at(in_turn(five[3..4], 200), wear: 0.1)
+  expect shortfall_of(compare(baseline, worn)).amount.is_near(0.88, 1e-9)
+}
+
+test "it answers at all five in any order, learned whole or joined, and not beyond them" {
+  var rest = five, order = List<List<F64>>()
+  while not rest.is_empty() { order.push(rest.remove(each(0..rest.size))) }
+  joined = join(order.map(set_point => learn_at(List.filled(200, set_point))))
+  for curve in [learn_at(in_turn(order, 200)), joined] {
+    for set_point in five {
+      expect estimate_at(curve, set_point).output.is_near(0.2 * set_point[0], 1e-9)
+    }
+
+    expect curve.expected([41.0, 47.0, 49.0]) is :not_observed
+  }
+}
+
+// Each condition of each reading is off by up to 0.05.
+fn wobbled(conditions: [List<F64>], edit rng: random.Rng) -> List<List<F64>> {
+  conditions.map(point => point.map(x => x + 0.1 * rng.float() - 0.05))
+}
+
+fn answers_at_all(curve: Curve, set_points: [List<F64>]) -> Bool {
+  set_points.all(set_point => curve.expected(set_point) is :known(_))
+}
+
+test "it answers at all five if they wobble" {
+  var rng = random.new(1), answered = 0
+  for _ in 0..50 {
+    if answers_at_all(learn_at(wobbled(in_turn(five, 200), edit rng)), five) { answered += 1 }
+  }
+
+  expect answered >= 45
+}
