@@ -1,7 +1,7 @@
 // A bin with several conditions, in which the machine has run for long at a few set points.
 
 import random
-import responsecurve { Axis, Curve, Settings, compare, join }
+import responsecurve { Axis, Curve, Learner, Settings, compare, join }
 import ./helpers { estimate_at, learn, pump_settings, shortfall_of }
 
 const five: List<List<F64>> = [
@@ -64,4 +64,60 @@ test "it answers at all five if they wobble" {
   }
 
   expect answered >= 45
+}
+
+// Returns a curve of these stays, which may be learned in parts that are saved, resumed and joined.
+fn learn_in_parts(stays: [List<List<F64>>], edit rng: random.Rng) -> Curve {
+  var learner = Learner.new(one_box(stays[0][0].size))
+  share_joined = [0.0, 0.5, 1.0][rng.below(3)]
+  for stay in stays {
+    if rng.chance(share_joined) {
+      learner = Learner.resume(join([learner.curve, learn_at(stay)]))
+    } else {
+      for point in stay { _ = learner.add(Moment.epoch(), point, 0.2 * point[0]) }
+    }
+  }
+
+  Curve.from_json(learner.curve.to_json())
+}
+
+// Each has at least a sixteenth of the readings, so none is four standard deviations off the trend.
+test "a bin answers at each of up to 16 combinations, however it was learned" (seed: u64) {
+  var rng = random.new(seed)
+  size = 2 + rng.below(5)
+  is_stepped = rng.chance(0.3)
+  set_points = List.filled_by(1 + rng.below(16), _ => {
+    List.filled_by(
+      size,
+      _ => 41.0 + if is_stepped { 4.0 * F64(rng.below(3)) } else { 8.0 * rng.float() },
+    )
+  })
+
+  readings_each = [30, 50, 100][rng.below(3)] * size / 2
+  var stays = List<List<List<F64>>>()
+  for _ in 0..1 + rng.below(6) {
+    stays += set_points.map(set_point => List.filled(readings_each, set_point))
+  }
+
+  rng.shuffle(edit stays)
+  expect answers_at_all(learn_in_parts(stays, edit rng), set_points)
+}
+
+test "a few set points that wobble are answered, with any number of conditions" {
+  set_time_limit(120s)
+  (size, count) = each((2, 8), (3, 3), (3, 8), (4, 5), (6, 6))
+
+  // A condition that has the same setting at every set point only wobbles.
+  shared = each(0, 1)
+  var rng = random.new(1), answered = 0
+  for _ in 0..20 {
+    set_points = List.filled_by(count, _ => {
+      List.filled_by(size, i => if i < shared { 45.0 } else { 41.0 + 8.0 * rng.float() })
+    })
+
+    stays = set_points.map(set_point => wobbled(List.filled(200, set_point), edit rng))
+    if answers_at_all(learn_in_parts(stays, edit rng), set_points) { answered += 1 }
+  }
+
+  expect answered >= 18
 }
