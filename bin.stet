@@ -117,12 +117,14 @@ pub fn Bin.join(edit self, later: Bin) {
 }
 
 // A bin's average conditions count as observed, and in an old save they may be all that does. A
-// join moves the average, so this returns it for the outline, unless that has every reading anyway.
+// join moves the average, so this returns it for the outline, unless that covers it anyway. Then it
+// would only take up room, and after many joins would crowd out the set points.
 fn Bin.unkept_mean(self) -> List<F64> {
   claim result.is_empty() or @has_mean(result)
 
   mean = @mean_conditions()
-  if @outline.points.size / @seen.size < @count() and @is_within_spans(mean) { mean } else { [] }
+  is_covered = @outline.points.size / @seen.size >= @count() or @outline.encloses(mean)
+  if not is_covered and @is_within_spans(mean) { mean } else { [] }
 }
 
 pub fn Bin.count(self) -> Int { @moments.count }

@@ -91,6 +91,11 @@ pub fn Outline.surrounds(self, mean: [F64], conditions: [F64]) -> Bool {
   find_blend(mean + @points, conditions) is not none
 }
 
+// Whether the conditions are a weighted average of the kept readings alone.
+pub fn Outline.encloses(self, conditions: [F64]) -> Bool {
+  not @points.is_empty() and find_blend(@points, conditions) is not none
+}
+
 fn pick(points: [F64], size: Int, positions: [Int]) -> List<F64> {
   require size >= 1, points.size % size == 0
 
@@ -112,8 +117,22 @@ fn pick(points: [F64], size: Int, positions: [Int]) -> List<F64> {
 
 // Returns the positions of the points to keep.
 fn find_corners(points: [F64], size: Size) -> List<Int> {
+  if size > 2 and find_distinct(points, size) is some(distinct) { return distinct }
   columns = List.filled_by(size, axis => scaled_column(points, size, axis))
   if size == 2 { trace_polygon(columns[0], columns[1]) } else { sample_extremes(columns) }
+}
+
+// Returns one position for each different point, or none if those are too many to keep.
+fn find_distinct(points: [F64], size: Size) -> List<Int>? {
+  var distinct = List<Int>()
+  for at in 0..points.size / size {
+    point = points[at * size..(at + 1) * size]
+    if distinct.any(other => points[other * size..(other + 1) * size] == point) { continue }
+    if distinct.size == corners_per_axis * size { return none }
+    distinct.push(at)
+  }
+
+  distinct
 }
 
 // Returns each point's value on one axis, scaled to run from 0 to 1, so that units don't matter.
