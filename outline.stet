@@ -6,10 +6,13 @@ import json { Json }
 import math
 import random
 import ./blend { find_blend, is_blend }
+import ./clusters { find_clusters }
 
-// An outline is thinned to its corners when it outgrows its room. Both limits are for each axis.
+// An outline is thinned to its corners when it outgrows its room. All the limits are for each axis.
 // The room is a few times the corners, so that the work of thinning is spread over many readings.
+// Several set points each have their own corners, and so are allowed more between them.
 const corners_per_axis = 16
+const shared_corners_per_axis = 32
 const room_per_axis = 48
 
 // A smaller share of an axis's range could be rounding error.
@@ -119,7 +122,7 @@ fn pick(points: [F64], size: Int, positions: [Int]) -> List<F64> {
 fn find_corners(points: [F64], size: Size) -> List<Int> {
   if size > 2 and find_distinct(points, size) is some(distinct) { return distinct }
   columns = List.filled_by(size, axis => scaled_column(points, size, axis))
-  if size == 2 { trace_polygon(columns[0], columns[1]) } else { sample_extremes(columns) }
+  if size == 2 { trace_polygon(columns[0], columns[1]) } else { sample_clusters(columns) }
 }
 
 // Returns one position for each different point, or none if those are too many to keep.
@@ -185,13 +188,30 @@ fn trace_polygon(xs: [F64], ys: [F64]) -> List<Int> {
   corners
 }
 
+// Keeps points on every side of each set point. One at a blunt corner of the outline is at the end
+// of few directions, so sampling them all together would miss it.
+fn sample_clusters(columns: [List<F64>]) -> List<Int> {
+  clusters = find_clusters(columns)
+  var quota = corners_per_axis * columns.size
+  if clusters.size == 1 { return sample_extremes(columns, quota) }
+  while clusters.sum(cluster => min(cluster.size, quota)) > shared_corners_per_axis * columns.size {
+    quota -= 1
+  }
+
+  clusters.flat_map(cluster => {
+    if cluster.size <= quota { return cluster }
+    own = columns.map(column => cluster.map(at => column[at]))
+    sample_extremes(own, quota).map(at => cluster[at])
+  })
+}
+
 // With more axes, a true outline has too many corners. So this takes the points at both ends of
-// each axis, and of some oblique directions. Their signs count in binary, to face every corner of a
-// box.
-fn sample_extremes(columns: [List<F64>]) -> List<Int> {
+// each axis, and of as many oblique directions as the quota allows. Their signs count in binary, to
+// face every corner of a box.
+fn sample_extremes(columns: [List<F64>], quota: Int) -> List<Int> {
   var ends = columns.map(column => find_ends(column)), rng = random.new(1)
   components = decorrelate(columns)
-  for direction in 0..columns.size * (corners_per_axis / 2 - 1) {
+  for direction in 0..quota / 2 - columns.size {
     var heights = List.filled(columns[0].size, 0.0), signs = direction
     for component in components {
       slope = if signs % 2 == 0 { rng.float() } else { -rng.float() }

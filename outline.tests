@@ -71,3 +71,23 @@ test "with three conditions, most readings stay inside, whatever their units" {
   outline = outline_of(points)
   expect points.count(point => outline.covers(point)) > 1700
 }
+
+test "any number of set points that wobble are thinned to real points, within the room" (
+  seed: u64,
+) {
+  var rng = random.new(seed), outline = Outline {}
+  size = 3 + rng.below(2)
+  set_points = List.filled_by(1 + rng.below(20), _ => List.filled_by(size, _ => F64(rng.below(5))))
+  scale = [1.0, 1e-320, 1e99][rng.below(3)]
+  points = List.filled_by(400, _ => {
+    set_points[rng.below(set_points.size)].map(x => scale * (x + 0.01 * rng.normal()))
+  })
+
+  for point in points {
+    before = outline.points.size
+    outline.add(point)
+    expect outline.points.size <= (if outline.points.size > before { 48 } else { 32 }) * size * size
+  }
+
+  expect outline.points.chunks(size).all(kept => points.any(point => point == kept))
+}
