@@ -121,3 +121,11 @@ test "a few set points that wobble are answered, with any number of conditions" 
 
   expect answered >= 18
 }
+
+test "a condition that differs only in its last digit doesn't put a set point off the trend" {
+  first: List<F64> = [45.1, 41.0, 43.0]
+  second: List<F64> = [45.10000000000001, 48.0, 47.0]
+  size = each(2, 3)
+  set_points = each([first, second], [second, first]).map(point => copy point[..size])
+  expect answers_at_all(learn_at(in_turn(set_points, each(20, 200, 2000))), set_points)
+}
