@@ -86,12 +86,17 @@ test "a bin answers at each of up to 16 combinations, however it was learned" (s
   var rng = random.new(seed)
   size = 2 + rng.below(5)
   is_stepped = rng.chance(0.3)
-  set_points = List.filled_by(1 + rng.below(16), _ => {
+  var set_points = List.filled_by(1 + rng.below(16), _ => {
     List.filled_by(
       size,
       _ => 41.0 + if is_stepped { 4.0 * F64(rng.below(3)) } else { 8.0 * rng.float() },
     )
   })
+
+  // Calculated settings that are meant to be equal can differ in their last digits.
+  if rng.chance(0.3) {
+    for edit set_point in set_points { set_point[0] = 45.1 + 1e-14 * F64(rng.below(3)) }
+  }
 
   readings_each = [30, 50, 100][rng.below(3)] * size / 2
   var stays = List<List<List<F64>>>()
