@@ -36,6 +36,7 @@ None.
 - Nothing is interpolated between bins, even across the sliver between the last reading of one and the first of the next.
 - A combination may lie outside the readings by a millionth of each condition's observed range, so that rounding doesn't refuse readings that lie along a line.
 - A bin's outline is thinned whenever it passes 48 readings for each axis, to at most 16 for each, or 32 if they gather at several set points. So a learner can stop answering at a bin's rim where it answered before. But a bin that has run at no more than 16 different combinations answers at each, learned whole or joined, unless that one is off the trend or the stated noise rules it out. A few set points that wobble slightly are answered too, within README.md's limits. A bin's own average conditions always count as observed.
+- A condition whose standard deviation in a bin is at most 1e-15 of its size has only varied by rounding, and no slope is fitted to it.
 - An axis's noise is 0 unless it's stated, as it is in a curve that was saved before axes had one. One that's negative or isn't finite makes the axis invalid.
 - If a noisy condition's standard deviation among a bin's readings is at most twice its noise, the bin has seen one set point. It then answers only within a quarter of the noise of its average for that condition. Elsewhere it's `not_observed`, or `different_conditions` in a comparison. That standard deviation divides by the number of readings, and may be over by 1e-9 of the noise, for rounding.
 - Such a bin has had a spell elsewhere if that condition's variance is over 1.25 times the noise's, and some reading is over two standard deviations from the average. The quarter of the noise is then multiplied by that ratio of variances, which is at most 4. That reaches the usual set point if the spells were up to 15% of the readings. The spell's own set point is still refused.

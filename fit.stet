@@ -11,6 +11,9 @@ import ./periods { Period, Periods, Pulls }
 // since the rest could be rounding error.
 const negligible_share = 1e-9
 
+// So is one whose standard deviation is at most this share of its size, which is its last digits.
+const last_digits = 1e-15
+
 // How many standard deviations a combination of conditions may lie from the trend of the readings.
 const max_distance_from_trend = 4.0
 
@@ -50,7 +53,9 @@ pub fn Fit.new(moments: Moments) -> Fit {
 }
 
 fn rounding_floor(moments: Moments, variable: Int) -> F64 {
-  max(moments.deviations.at(variable, variable) * negligible_share, F64.smallest_normal())
+  of_spread = moments.deviations.at(variable, variable) * negligible_share
+  of_size = F64(moments.count) * (moments.means[variable] * last_digits).powi(2)
+  max(max(of_spread, of_size), F64.smallest_normal())
 }
 
 // One step of Gram-Schmidt.
