@@ -178,10 +178,8 @@ fn judge(
   var rate = rate_of(samples) else return (none, :unclear)
   from_noise = rate_from_noise(bins, baseline, curves, weights_in_rate(samples))
   rate.standard_error = rate.standard_error.hypot(from_noise)
-  (
-    rate,
-    rate.verdict(days_between(samples[0], samples[samples.size - 1]), expected, min_share_moved),
-  )
+  days = days_between(samples[0], samples[samples.size - 1])
+  (rate, rate.verdict(days, expected, min_share_moved))
 }
 
 // The rate that the sensors' noise could cause. It flattens each curve's slopes, so a shortfall's
