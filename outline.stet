@@ -77,12 +77,6 @@ proof fn adds_known_point(kept: [F64], before: [F64], point: [F64], all: [F64], 
   require 0 <= from < all.size / point.size, identical(point, point_at(all, point.size, from))
 
   claim takes_points_from(kept, all, point.size)
-
-  spec size = point.size
-  spec count = before.size / size
-  prove every at in 0..count {
-    identical(point_at(before + point, size, at), point_at(before, size, at))
-  }
 }
 
 // Whether the conditions are a weighted average of the kept readings, and of the mean of them all.
