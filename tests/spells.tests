@@ -21,8 +21,9 @@ fn with_spell(count: Int, wear: F64 = 0.0) -> Curve {
 }
 
 test "a short spell nearby doesn't hide wear at the usual set point" {
+  set_time_limit(120s)
   worn = run([(45.0, 1000)], wear: 0.1)
-  for count in 0..=1000 by 20 {
+  for count in 0..=1000 by 2 {
     baseline = with_spell(count)
     expect baseline.expected([45.0]) is :known(estimate) and estimate.output.is_near(9.0, 0.01)
     expect shortfall_of(compare(baseline, worn)).amount.is_near(0.9, 0.01)
