@@ -4,19 +4,16 @@
 None.
 
 ## What must always hold
-1. Every reading is counted exactly once: as binned, unsteady or out of range.
+1. Every reading is counted exactly once: as binned, unsteady or out of range. Joining loses no reading and invents none, and a table's counts add up to the binned readings, with no bin listed twice.
 2. A reading that's taken before the machine has settled never shapes the curve.
-3. I'm never given an expected output for conditions beyond those that were observed.
+3. I'm never given an expected output for conditions beyond those that were observed, whether the curve was learned, joined or read from a save. That comes before keeping an older save's answers.
 4. A comparison uses only bins with enough evidence on both sides, and tells me the share that it left out.
 5. Once I've stated my sensors' noise, running the same machine under other conditions doesn't look like wear, in a comparison or a trend, within README.md's limits, and real wear at the same set point still shows.
-6. A frozen baseline never changes.
+6. A frozen curve never changes, and listing a curve never changes it.
 7. A bin is listed as needing data exactly when it has too few readings to be used.
-8. Curves are compared only if every axis agrees, but for the rounding of edges.
-9. Stating noise never gets me an answer that was refused without it, or a smaller standard error for an estimate.
+8. Curves are compared only if all their settings agree, on every axis and noise included, but for the rounding of edges.
+9. Stating noise never changes an output. Nor does it get me an answer that was refused without it, or a smaller standard error for an estimate.
 10. Every shortfall in a trend is measured over the same bins, at the same conditions, with the same weights.
-11. Joining loses no reading and invents none, and never gives an expected output beyond the conditions observed.
-12. A table's counts add up to the curve's binned readings, and no bin is listed twice.
-13. Listing a curve never changes it.
 
 ## Other rules
 - The user says whether a higher or a lower output is better, and a positive shortfall always means worse.
@@ -24,7 +21,7 @@ None.
 - Conditions are observed more finely than a bin. A bin from 40 to 50 that has only seen 41 to 43 says nothing about 49. With several conditions, the combination has to be a weighted average of the bin's readings, and within about four standard deviations of their trend.
 - Within one bin, a gap between readings isn't beyond them. Readings at 41 and 49 answer for 45. Likewise readings along (0 to 9.8, 0) and (0, 0 to 9.8) answer for (4, 4), but not for (5, 5) or (9, 9).
 - A rare way of running that's off the trend is refused, even with 100 readings at that very combination, if 4,900 others in the bin lie along a line.
-- A curve with several conditions that was saved before bins had outlines is read, but only answers in the middle of each bin, where its statistics show that it's among the readings. Rule 3 comes before keeping its old answers.
+- A curve with several conditions that was saved before bins had outlines is read, but only answers in the middle of each bin, where its statistics show that it's among the readings.
 - A bin includes its lower edge. The last bin of an axis includes its upper edge too. `Axis.even` gives the decimals that a person would write, such as 0.7 and not 0.7000000000000001.
 - A reading that's both out of range and unsteady is counted as out of range.
 - A reading with a NaN, an infinity or an output outside its range is out of range, and starts the wait again. A finite condition that's off the grid doesn't, unless it moved by more than its tolerance.
@@ -40,9 +37,8 @@ None.
 - An axis's noise is 0 unless it's stated, as it is in a curve that was saved before axes had one. One that's negative or isn't finite makes the axis invalid.
 - If a noisy condition's standard deviation among a bin's readings is at most twice its noise, the bin has seen one set point. It then answers only within a quarter of the noise of its average for that condition. Elsewhere it's `not_observed`, or `different_conditions` in a comparison. That standard deviation divides by the number of readings, and may be over by 1e-9 of the noise, for rounding.
 - Such a bin has had a spell elsewhere if that condition's variance is over 1.25 times the noise's, and some reading is over two standard deviations from the average. The quarter of the noise is then multiplied by that ratio of variances, which is at most 4. That reaches the usual set point if the spells were up to 15% of the readings. The spell's own set point is still refused.
-- Noise never changes an output. It widens standard errors by the error that a flattened slope could make. Those errors are added up over conditions and bins as if they all went the same way. A shortfall's also allows for the noise in each side's average conditions.
+- Noise widens standard errors by the error that a flattened slope could make. Those errors are added up over conditions and bins as if they all went the same way. A shortfall's also allows for the noise in each side's average conditions.
 - A bin that stayed at one set point in every condition, with no spell elsewhere, shows no slope. So its estimates' standard errors don't widen, and nor does a shortfall's between two such bins.
-- Curves are compared only if all their settings are equal, noise included, except that edges may differ by a millionth of a bin's width.
 - A mix weights each bin by its number of readings, and not by time. A bin is compared at its average conditions in that mix, and is left out if the other curve hasn't observed those.
 - A standard error is the larger of two: one from the scatter of neighboring readings, and one from the differences between periods. So with only fresh noise, it's about a tenth too large.
 - A period's errors count by how far they move the output at the conditions that are asked about, so a rarer set point is only as certain as its own visits make it. If a period is nearly alone in some part of a bin, its error there can't be seen. It's taken to be like the bin's other lasting errors, and adds at most the scatter of single readings.
