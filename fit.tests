@@ -1,10 +1,5 @@
 import random
-
-fn moments_of(points: [List<F64>]) -> Moments {
-  var moments = Moments.new(points[0])
-  for point in points[1..] { moments.add(point) }
-  moments
-}
+import ./summaries { moments_of, period_of }
 
 test "a line agrees with the textbook's formulas" (seed: u64) {
   var rng = random.new(seed)
@@ -48,13 +43,6 @@ test "a reading's pull is how far its error moves the estimate" {
   moved = fit.estimate([0.9, 1.0]).output - exact
   pull = fit.pull_of(period_of(points[..1]), fit.tilt([0.9, 1.0]))
   expect pull.is_near(moved, 0.01 * moved.abs())
-}
-
-fn period_of(points: [List<F64>]) -> Period {
-  moments = moments_of(points)
-  size = moments.means.size
-  products = List.filled_by((size - 1) * size, at => moments.deviations.at(at / size, at % size))
-  Period { first: 0, count: points.size, products, means: moments.means }
 }
 
 test "a period's pull is the total of its readings' pulls" (seed: u64) {

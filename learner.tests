@@ -1,7 +1,8 @@
 import ./grid { Axis }
 import ./settings { Output }
 
-fn pump_settings() -> Settings {
+// The flow has to settle for 2 seconds, and a draw outside 1 to 50 is faulty.
+fn filtering_settings() -> Settings {
   Settings {
     axes: [Axis.even("flow", 0.0, 100.0, bins: 10, tolerance: 2.0)],
     output: Output { better: :lower, low: 1.0, high: 50.0 },
@@ -27,7 +28,7 @@ fn outcomes(settings: Settings, readings: [(F64, F64)]) -> Text {
 }
 
 fn outcomes_for_flows(flows: [F64]) -> Text {
-  outcomes(pump_settings(), flows.map(flow => (flow, 9.0)))
+  outcomes(filtering_settings(), flows.map(flow => (flow, 9.0)))
 }
 
 test "a transient is waited out" {
@@ -52,19 +53,19 @@ test "a faulty reading is out of range, and starts the wait again" {
     (30.0, 0.0),
     (30.0, 9999.0),
   )
-  expect outcomes(pump_settings(), [good, good, good, bad, good, good, good]) == "uubouub"
+  expect outcomes(filtering_settings(), [good, good, good, bad, good, good, good]) == "uubouub"
 }
 
 test "the output has to settle only if it has a tolerance" {
   readings = [20.0, 15.0, 12.0, 11.0, 10.5, 10.4].map(draw => (30.0, draw))
-  var settings = pump_settings()
+  var settings = filtering_settings()
   expect outcomes(settings, readings) == "uubbbb"
   settings.output.tolerance = 1.0
   expect outcomes(settings, readings) == "uuuuub"
 }
 
 test "a reading with the wrong number of conditions is refused" {
-  var learner = Learner.new(pump_settings())
+  var learner = Learner.new(filtering_settings())
   expect learner.add(Moment.epoch(), [1.0, 2.0], 9.0) fails WrongConditionCount {
     expected: 1,
     given: 2,
@@ -74,7 +75,7 @@ test "a reading with the wrong number of conditions is refused" {
 }
 
 test "a frozen curve doesn't change as the learner goes on" {
-  var learner = Learner.new(pump_settings())
+  var learner = Learner.new(filtering_settings())
   for second in 0..5 { _ = learner.add(Moment.from_seconds(second), [35.0], 9.0) }
   frozen = learner.freeze()
   for second in 5..9 { _ = learner.add(Moment.from_seconds(second), [35.0], 9.0) }
@@ -83,7 +84,7 @@ test "a frozen curve doesn't change as the learner goes on" {
 }
 
 test "settings that make no sense are refused" {
-  good = pump_settings()
+  good = filtering_settings()
   expect Learner.new(Settings { ..good, axes: [] }) fails :no_axes
   expect Learner.new(Settings { ..good, settle_time: -1s }) fails :settle_time
   expect Learner.new(Settings { ..good, max_gap: 0s }) fails :max_gap
@@ -104,7 +105,7 @@ test "settings that make no sense are refused" {
 }
 
 test "a bin needs 30 readings by default, and at least 2 more than there are axes" {
-  good = pump_settings()
+  good = filtering_settings()
   expect good.min_readings == 30
   axes = List.filled(each(1..=3), good.axes[0])
   expect Learner.new(Settings { ..good, axes, min_readings: axes.size + 1 }) fails :min_readings

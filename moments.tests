@@ -1,14 +1,5 @@
 import random
-
-fn moments_of(points: [List<F64>]) -> Moments {
-  var moments = Moments.new(points[0])
-  for point in points[1..] { moments.add(point) }
-  moments
-}
-
-fn opening_of(points: [List<F64>]) -> Period {
-  Period { first: 0, count: points.size, means: moments_of(points).means }
-}
+import ./summaries { moments_of, period_of }
 
 test "joined moments are those of all the points, even far from zero" (seed: u64) {
   var rng = random.new(seed)
@@ -16,7 +7,7 @@ test "joined moments are those of all the points, even far from zero" (seed: u64
   points = List.filled_by(2 + rng.below(40), _ => List.filled_by(3, _ => level + rng.normal()))
   cut = 1 + rng.below(points.size - 1)
   var joined = moments_of(points[..cut])
-  joined.join(moments_of(points[cut..]), opening_of(points[cut..]))
+  joined.join(moments_of(points[cut..]), period_of(points[cut..]))
 
   whole = moments_of(points)
   expect joined.count == whole.count and joined.latest == whole.latest
@@ -32,7 +23,7 @@ test "joined moments are those of all the points, even far from zero" (seed: u64
 // it.
 test "the step between two sets of points is to the opening mean, with its noise put back" {
   var joined = moments_of([[0.0], [1.0]])
-  joined.join(moments_of([[3.0], [7.0], [9.0]]), opening_of([[3.0], [7.0]]))
+  joined.join(moments_of([[3.0], [7.0], [9.0]]), period_of([[3.0], [7.0]]))
   expect joined.steps.at(0, 0) == 1.0 + (16.0 + 2.5) + 16.0 + 4.0
 }
 
@@ -40,6 +31,6 @@ test "the steps are the real ones if the opening period is a single point" {
   points: List<List<F64>> = [[1.0, 5.0], [4.0, 3.0], [2.0, 8.0]]
   cut = each(1, 2)
   var joined = moments_of(points[..cut])
-  joined.join(moments_of(points[cut..]), opening_of([points[cut]]))
+  joined.join(moments_of(points[cut..]), period_of([points[cut]]))
   expect joined.steps == moments_of(points).steps
 }

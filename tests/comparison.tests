@@ -2,7 +2,7 @@ import random
 import responsecurve {
   Axis, Comparison, DifferentSettings, Direction, Learner, Mix, Settings, Shortfall, compare,
 }
-import ./helpers { learn, settings_for, sweep }
+import ./helpers { learn, settings_for, shortfall_of, sweep }
 
 fn compare_points(
   before: [List<F64>],
@@ -12,10 +12,6 @@ fn compare_points(
 ) -> Comparison {
   settings = settings_for(["wind"], better: better)
   compare(learn(settings, before), learn(settings, after), mix)
-}
-
-fn shortfall_of(comparison: Comparison) -> Shortfall {
-  comparison.shortfall else panic("nothing was compared")
 }
 
 fn level(wind: F64, output: F64, count: Size) -> List<List<F64>> {

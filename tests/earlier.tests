@@ -3,7 +3,7 @@
 
 import random
 import responsecurve { Axis, Curve, Learner, Tally, compare, join }
-import ./helpers { cycle, estimate_at, flow_settings, learn, pump_settings }
+import ./helpers { cycle, estimate_at, flow_settings, learn, one_bin, one_box, pump_settings }
 
 const one_axis: [u8] = embed "earlier/one_axis.json"
 const two_axes: [u8] = embed "earlier/two_axes.json"
@@ -57,7 +57,7 @@ const no_noise: [u8] = embed "earlier/no_noise.json"
 test "a curve that was saved without a noise has 0, and is compared with one that states none" {
   curve = Curve.from_json(no_noise)
   expect curve.settings.axes[0].noise == 0.0 and estimate_at(curve, [44.9]).output == 9.0
-  later = learn(pump_settings([Axis.new("flow", [40.0, 50.0], 1.0)]), cycle([[45.0, 9.5]], 30))
+  later = learn(one_bin(), cycle([[45.0, 9.5]], 30))
   expect compare(curve, later).shortfall is some(shortfall) and shortfall.amount == 0.5
 }
 
@@ -144,7 +144,7 @@ test "one such reading among many doesn't spoil the joined save" (seed: u64) {
 }
 
 test "curves that were saved without outlines, each at one set point, answer between those" {
-  settings = pump_settings(List.filled(2, Axis.new("x", [0.0, 10.0], 1.0)))
+  settings = one_box(2, 0.0, 10.0)
   curves = [[1.0, 1.0, 2.0], [9.0, 1.0, 10.0], [1.0, 9.0, 10.0]].map(
     point => saved_without("outline", learn(settings, cycle([point], 30)))
   )

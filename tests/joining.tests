@@ -1,7 +1,10 @@
 import math
 import random
 import responsecurve { Axis, Curve, Learner, Mix, Settings, Tally, compare, join }
-import ./helpers { cycle, estimate_at, flow_settings, learn, pump_settings, settings_for }
+import ./helpers {
+  OddConditions, cycle, estimate_at, expect_nothing_beyond, flow_settings, learn, one_box,
+  settings_for,
+}
 
 test "two thin curves answer together, in either order and after saving" {
   one = learn(flow_settings(), cycle([[41.0, 8.2]], 20) + cycle([[75.0, 15.0]], 1))
@@ -22,7 +25,7 @@ test "two thin curves answer together, in either order and after saving" {
 }
 
 test "joining doesn't answer for a corner that no curve reached" {
-  settings = pump_settings(List.filled(2, Axis.new("x", [0.0, 10.0], 1.0)))
+  settings = one_box(2, 0.0, 10.0)
   joined = join([
     learn(settings, List.filled_by(50, i => [F64(i) / 5.0, 0.0, 1.0])),
     learn(settings, List.filled_by(50, i => [0.0, F64(i) / 5.0, 1.0])),
@@ -152,46 +155,30 @@ test "joining one curve changes none of its answers" (seed: u64) {
 test "nothing is known beyond a plane that has every curve's readings on one side" (seed: u64) {
   var rng = random.new(seed)
   size = 1 + rng.below(3)
-  axes = List.filled(size, Axis.new("x", [0.0, 10.0], 1.0))
   parts = List.filled_by(2 + rng.below(3), _ => {
     corner = List.filled_by(size, _ => 2.0 + 4.0 * rng.float())
     List.filled_by(15 + rng.below(160), _ => corner.map(x => x + 2.0 * rng.float()) + [1.0])
   })
 
-  joined = join(parts.map(part => learn(pump_settings(axes), part)))
+  joined = join(parts.map(part => learn(one_box(size, 0.0, 10.0), part)))
   expect compare(joined, Curve.from_json(joined.to_json())).compared.size == 1
-  points = parts.flat_map(part => part)
-  for _ in 0..20 {
-    normal = List.filled_by(size, _ => rng.normal())
-    height = points.map(point => math.dot(point[..size], normal)).max() else panic("empty")
-    near = points[rng.below(points.size)][..size]
-    step = (height - math.dot(near, normal)) / math.dot(normal, normal) + 1e-3
-    expect joined.expected(List.filled_by(size, i => near[i] + step * normal[i])) is not :known(_)
-  }
+  conditions = parts.flat_map(part => part).map(point => copy point[..size])
+  expect_nothing_beyond(joined, conditions, edit rng)
 }
 
 test "a joined save opens, and its averages count as observed, however odd its conditions" (
   seed: u64,
 ) {
   var rng = random.new(seed)
-  axes = List.filled(2, Axis.new("x", [-1e100, 1e100], tolerance: 0.0))
-  settings = Settings { ..settings_for([]), axes }
-  levels = List.filled_by(2, _ => [0.0, 0.1, -45.3, 1e13, 1e-320, -9e99][rng.below(6)])
-  steps = levels.map(level => [0.0, 5e-324, 0.1, level * 2e-16, level * 0.05][rng.below(5)])
-  joined = join(List.filled_by(4 + rng.below(4), _ => {
-    share = rng.float().powi(3)
-    learn(settings, List.filled_by(1 + rng.below(120), _ => {
-      List.filled_by(2, i => levels[i] + if rng.chance(share) { steps[i] } else { 0.0 }) + [1.0]
-    }))
-  }))
-
+  odd = OddConditions.random(edit rng)
+  joined = join(List.filled_by(4 + rng.below(4), _ => odd.curve(120, edit rng)))
   expect Curve.from_json(joined.to_json()).to_json() == joined.to_json()
   expect compare(joined, joined).left_out.is_empty()
 }
 
 test "a bin's save stays bounded, however many curves are joined" {
   var rng = random.new(1)
-  settings = pump_settings(List.filled(2, Axis.new("x", [0.0, 1.0], 1.0)))
+  settings = one_box(2, 0.0, 1.0)
   var joined = learn(settings, [])
   for _ in 0..500 {
     points = List.filled_by(5, _ => List.filled_by(3, _ => rng.float()))

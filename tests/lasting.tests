@@ -3,7 +3,7 @@
 import math
 import random
 import responsecurve { Axis, Curve, Settings, compare, join }
-import ./helpers { cycle, estimate_at, learn, one_bin, pump_settings }
+import ./helpers { cycle, estimate_at, is_significant, learn, one_bin, one_box, shortfall_of }
 
 // Every 16th visit is at 48, and those are 0.4 too high and too low by turns.
 fn rare_visits() -> List<List<F64>> {
@@ -23,7 +23,7 @@ test "a rarer set point is only as certain as its own visits make it" {
   for baseline in [whole, Curve.from_json(whole.to_json()), joined] {
     estimate = estimate_at(baseline, [48.0])
     expect estimate.output.is_near(9.6, 1e-9) and estimate.standard_error.is_near(0.103, 0.0005)
-    shortfall = compare(baseline, later).shortfall else panic("nothing was compared")
+    shortfall = shortfall_of(compare(baseline, later))
     expect shortfall.amount.is_near(0.1, 1e-9) and shortfall.standard_error.is_near(0.103, 0.0005)
 
     // The row is halfway to 42, which has no lasting errors.
@@ -63,8 +63,7 @@ test "a healthy pump that moves to its rarer set point seldom looks worn" {
     estimate = estimate_at(baseline, [48.0])
     if estimate.output.is_near(9.6, 2.0 * estimate.standard_error) { covered += 1 }
     later = learn(one_bin(), visits(100, edit rng, (_, _) => [48.0]))
-    shortfall = compare(baseline, later).shortfall else panic("nothing was compared")
-    if shortfall.amount.abs() > 2.0 * shortfall.standard_error { alarms += 1 }
+    if is_significant(shortfall_of(compare(baseline, later))) { alarms += 1 }
   }
 
   expect covered >= 85 and alarms <= 15
@@ -98,7 +97,7 @@ test "standard errors are the size of the real errors, wherever a bin answers" {
   set_time_limit(120s)
   (size, parts) = each((1, 1), (1, 7), (3, 1))
   habit = each(Habit.all)
-  settings = pump_settings(List.filled(size, Axis.new("x", [40.0, 50.0], 1.0)))
+  settings = one_box(size)
   var rng = random.new(1), squares = [0.0; 3]
   for _ in 0..60 {
     points = visits(20, edit rng, (visit, reading) => habit.conditions(size, visit, reading))

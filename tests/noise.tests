@@ -1,7 +1,9 @@
 import math
 import random
 import responsecurve { Axis, Curve, Estimate, Mix, Settings, compare }
-import ./helpers { cycle, estimate_at, learn, pump_settings, shortfall_of, shows_change, sweep }
+import ./helpers {
+  cycle, estimate_at, learn, one_bin, pump_settings, shortfall_of, shows_change, sweep,
+}
 
 // Each condition has a sensor with this much noise, and adds this slope times itself to the draw.
 data Pump { noises: List<F64>, slopes: List<F64>, wear: F64 = 0.0 }
@@ -95,7 +97,7 @@ test "nor does a move among conditions that varied separately, whichever way the
 
 // Learns from these points by turns, with one bin of flow from 40 to 50.
 fn learn_flows(noise: F64, points: [List<F64>], count: Size) -> Curve {
-  learn(pump_settings([Axis.new("flow", [40.0, 50.0], 1.0, noise)]), cycle(points, count))
+  learn(one_bin(noise), cycle(points, count))
 }
 
 fn at_45(noise: F64, output: F64 = 9.0) -> Curve {

@@ -1,10 +1,10 @@
 import math
 import random
 import responsecurve { Axis, Curve, Mix, Settings, compare }
-import ./helpers { estimate_at, learn, settings_for }
+import ./helpers { estimate_at, expect_nothing_beyond, learn, settings_for }
 
 // Learns from these conditions, in a single bin from 0 to 10 on each axis. The output is their sum.
-fn learn_at(conditions: [List<F64>]) -> Curve {
+fn learn_sums(conditions: [List<F64>]) -> Curve {
   axes = conditions[0].map(_ => Axis.new("x", [0.0, 10.0], tolerance: 1.0))
   settings = Settings { ..settings_for([], min_readings: 10), axes }
   learn(settings, conditions.map(point => point + [math.sum(point)]))
@@ -27,7 +27,7 @@ fn along_axes(size: Size, steps: Int = 49) -> List<List<F64>> {
 }
 
 test "two conditions that were never high together say nothing of that corner" {
-  curve = learn_at(along_axes(2, steps: each(7, 49, 500)))
+  curve = learn_sums(along_axes(2, steps: each(7, 49, 500)))
   expect curve.expected(each([9.0, 9.0], [4.91, 4.91], [9.8, 0.01])) is :not_observed
   for conditions in [[4.9, 4.9], [9.8, 0.0], [0.0, 0.0], [1.0, 2.0]] {
     expect estimate_at(curve, conditions).output.is_near(math.sum(conditions), 1e-9)
@@ -35,8 +35,8 @@ test "two conditions that were never high together say nothing of that corner" {
 }
 
 test "a curve that ran only in that corner isn't compared" {
-  edges = learn_at(along_axes(2))
-  corner = learn_at(List.filled(40, [9.0, 9.0]))
+  edges = learn_sums(along_axes(2))
+  corner = learn_sums(List.filled(40, [9.0, 9.0]))
   mix = each(Mix.all)
   for comparison in [compare(edges, corner, mix), compare(corner, edges, mix)] {
     expect comparison.shortfall is none
@@ -47,7 +47,7 @@ test "a curve that ran only in that corner isn't compared" {
 
 test "a combination is refused even if each pair of its conditions was observed" {
   size = each(3..=5)
-  curve = learn_at(along_axes(size, steps: each(7, 200)))
+  curve = learn_sums(along_axes(size, steps: each(7, 200)))
   expect curve.expected(List.filled(size, 9.79 / F64(size))) is :known(_)
   expect curve.expected(List.filled(size, 9.81 / F64(size))) is :not_observed
 }
@@ -57,14 +57,7 @@ test "nothing is known beyond a plane that has every reading on one side" (seed:
   size = 2 + rng.below(3)
   conditions =
     List.filled_by(10 + rng.below(250), _ => List.filled_by(size, _ => 2.0 + 6.0 * rng.float()))
-  curve = learn_at(conditions)
-  for _ in 0..20 {
-    normal = List.filled_by(size, _ => rng.normal())
-    limit = conditions.map(point => math.dot(point, normal)).max() else panic("empty")
-    near = conditions[rng.below(conditions.size)]
-    step = (limit - math.dot(near, normal)) / math.dot(normal, normal) + 1e-3
-    expect curve.expected(List.filled_by(size, i => near[i] + step * normal[i])) is not :known(_)
-  }
+  expect_nothing_beyond(learn_sums(conditions), conditions, edit rng)
 }
 
 test "the same machine, run elsewhere among the baseline's conditions, is compared and shows no wear" (
@@ -74,7 +67,7 @@ test "the same machine, run elsewhere among the baseline's conditions, is compar
   size = 2 + rng.below(3)
   wide = List.filled_by(250, _ => List.filled_by(size, _ => 10.0 * rng.float()))
   narrow = List.filled_by(20, _ => List.filled_by(size, _ => 3.0 + rng.float()))
-  comparison = compare(learn_at(wide), learn_at(narrow))
+  comparison = compare(learn_sums(wide), learn_sums(narrow))
   expect comparison.left_out.is_empty()
   expect comparison.shortfall is some(shortfall) and shortfall.amount.abs() < 1e-9
 }
@@ -87,6 +80,6 @@ test "a bin's own average is always observed, even where its outline has been tr
   })
 
   // The machine nearly always runs at one point of the sphere, which may not be a kept one.
-  curve = learn_at(List.filled(10_000, sphere[each(0..4)]) + sphere + sphere)
+  curve = learn_sums(List.filled(10_000, sphere[each(0..4)]) + sphere + sphere)
   expect compare(curve, curve).left_out.is_empty()
 }

@@ -1,6 +1,6 @@
 import random
 import responsecurve { Axis, Curve, InvalidCurve, Learner, Settings, Tally, compare, join }
-import ./helpers { learn, pump_settings, settings_for }
+import ./helpers { OddConditions, learn, one_bin, settings_for }
 
 fn random_points(seed: u64) -> List<List<F64>> {
   var rng = random.new(seed)
@@ -23,7 +23,7 @@ test "an infinite tolerance is saved" {
 }
 
 test "an axis's noise is saved" {
-  settings = pump_settings([Axis.new("flow", [40.0, 50.0], 1.0, noise: 0.25)])
+  settings = one_bin(noise: 0.25)
   expect Curve.from_json(learn(settings, []).to_json()).settings.axes[0].noise == 0.25
 }
 
@@ -76,7 +76,7 @@ test "a damaged curve is refused" {
 }
 
 test "a bin whose average flow is outside the flows that it has seen is refused" {
-  settings = Settings { ..pump_settings([Axis.new("flow", [40.0, 50.0], 1.0)]), min_readings: 4 }
+  settings = Settings { ..one_bin(), min_readings: 4 }
   saved = learn(settings, [[41.0, 8.2], [43.0, 8.6], [45.0, 9.0], [47.0, 9.4]]).to_json()
   (good, bad) = each(
     (`"means":[44,`, `"means":[94,`),
@@ -115,15 +115,8 @@ test "an average that's out of its range only by rounding is accepted" {
 
 test "every save opens, however large, small or close together its conditions are" (seed: u64) {
   var rng = random.new(seed)
-  axis = Axis.new("x", [-1e100, 1e100], tolerance: 0.0)
-  levels = List.filled_by(2, _ => [0.0, 0.1, -45.3, 1e13, 1e-320, -9e99][rng.below(6)])
-  steps = levels.map(level => [0.0, 5e-324, 0.1, level * 2e-16, level * 0.05][rng.below(5)])
-  share = rng.float().powi(3)
-  points: List<List<F64>> = List.filled_by(1 + rng.below(400), _ => {
-    List.filled_by(2, i => levels[i] + if rng.chance(share) { steps[i] } else { 0.0 }) + [1.0]
-  })
-
-  saved = learn(Settings { ..settings_for([]), axes: [axis, axis] }, points).to_json()
+  odd = OddConditions.random(edit rng)
+  saved = odd.curve(400, edit rng).to_json()
   expect Curve.from_json(saved).to_json() == saved
 }
 

@@ -2,7 +2,7 @@
 
 import random
 import responsecurve { Axis, Curve, Learner, Settings, compare, join }
-import ./helpers { estimate_at, learn, pump_settings, shortfall_of }
+import ./helpers { estimate_at, learn, one_box, shortfall_of }
 
 const five: List<List<F64>> = [
   [49.0, 41.0, 45.0],
@@ -12,12 +12,8 @@ const five: List<List<F64>> = [
   [48.0, 47.0, 49.0],
 ]
 
-fn one_box(size: Size) -> Settings {
-  pump_settings(List.filled(size, Axis.new("x", [40.0, 50.0], 1.0)))
-}
-
-// The first condition is the flow.
-fn learn_at(conditions: [List<F64>], wear: F64 = 0.0) -> Curve {
+// The first condition is the flow, and the pump draws 0.2 kW for each unit of it when it's new.
+fn learn_draws(conditions: [List<F64>], wear: F64 = 0.0) -> Curve {
   learn(
     one_box(conditions[0].size),
     conditions.map(point => point + [0.2 * point[0] * (1.0 + wear)]),
@@ -29,17 +25,17 @@ fn in_turn(set_points: [List<F64>], readings_each: Size) -> List<List<F64>> {
 }
 
 test "a bin doesn't forget a set point, so wear there shows" {
-  baseline = learn_at(in_turn(five, 200))
+  baseline = learn_draws(in_turn(five, 200))
   expect baseline.expected(five[3]) is :known(estimate) and estimate.output.is_near(8.8, 1e-9)
-  worn = learn_at(in_turn(five[3..4], 200), wear: 0.1)
+  worn = learn_draws(in_turn(five[3..4], 200), wear: 0.1)
   expect shortfall_of(compare(baseline, worn)).amount.is_near(0.88, 1e-9)
 }
 
 test "it answers at all five in any order, learned whole or joined, and not beyond them" {
   var rest = five, order = List<List<F64>>()
   while not rest.is_empty() { order.push(rest.remove(each(0..rest.size))) }
-  joined = join(order.map(set_point => learn_at(List.filled(200, set_point))))
-  for curve in [learn_at(in_turn(order, 200)), joined] {
+  joined = join(order.map(set_point => learn_draws(List.filled(200, set_point))))
+  for curve in [learn_draws(in_turn(order, 200)), joined] {
     for set_point in five {
       expect estimate_at(curve, set_point).output.is_near(0.2 * set_point[0], 1e-9)
     }
@@ -60,7 +56,7 @@ fn answers_at_all(curve: Curve, set_points: [List<F64>]) -> Bool {
 test "it answers at all five if they wobble" {
   var rng = random.new(1), answered = 0
   for _ in 0..50 {
-    if answers_at_all(learn_at(wobbled(in_turn(five, 200), edit rng)), five) { answered += 1 }
+    if answers_at_all(learn_draws(wobbled(in_turn(five, 200), edit rng)), five) { answered += 1 }
   }
 
   expect answered >= 45
@@ -72,7 +68,7 @@ fn learn_in_parts(stays: [List<List<F64>>], edit rng: random.Rng) -> Curve {
   share_joined = [0.0, 0.5, 1.0][rng.below(3)]
   for stay in stays {
     if rng.chance(share_joined) {
-      learner = Learner.resume(join([learner.curve, learn_at(stay)]))
+      learner = Learner.resume(join([learner.curve, learn_draws(stay)]))
     } else {
       for point in stay { _ = learner.add(Moment.epoch(), point, 0.2 * point[0]) }
     }
@@ -132,5 +128,5 @@ test "a condition that differs only in its last digit doesn't put a set point of
   second: List<F64> = [45.10000000000001, 48.0, 47.0]
   size = each(2, 3)
   set_points = each([first, second], [second, first]).map(point => copy point[..size])
-  expect answers_at_all(learn_at(in_turn(set_points, each(20, 200, 2000))), set_points)
+  expect answers_at_all(learn_draws(in_turn(set_points, each(20, 200, 2000))), set_points)
 }

@@ -3,7 +3,7 @@ import responsecurve { Axis, Learner, Outcome, Output, Settings }
 import ./helpers { learn }
 
 // The three tolerances differ, so that one can't stand in for another.
-fn pump_settings(settle_time: Duration, output_tolerance: F64? = 5.0) -> Settings {
+fn settling_in(settle_time: Duration, output_tolerance: F64? = 5.0) -> Settings {
   Settings {
     axes: [Axis.even("flow", 0.0, 20.0, 2, tolerance: 1.0), Axis.even("head", 0.0, 20.0, 2, 3.0)],
     output: Output { better: :lower, low: 0.0, high: 50.0, tolerance: output_tolerance },
@@ -22,7 +22,7 @@ fn feed(edit learner: Learner, reading: Reading) -> Outcome {
 
 // Returns what becomes of a reading that follows one of (10, 10, 10).
 fn second_outcome(elapsed: Duration, values: [F64]) -> Outcome {
-  var learner = Learner.new(pump_settings(settle_time: 2s))
+  var learner = Learner.new(settling_in(settle_time: 2s))
   expect learner.add(Moment.epoch(), [10.0, 10.0], 10.0) == :unsteady
   learner.add(Moment.epoch() + elapsed, values[..2], values[2])
 }
@@ -105,7 +105,7 @@ test "only the readings that a model calls settled shape the curve" (
   is_resumed: Bool,
 ) {
   settle_time = Int(settle_steps % 10) * 500ms
-  settings = pump_settings(settle_time, if watches_output { 5.0 } else { none })
+  settings = settling_in(settle_time, if watches_output { 5.0 } else { none })
   tolerances: List<F64> = if watches_output { [1.0, 3.0, 5.0] } else { [1.0, 3.0] }
   var learner = Learner.new(settings), settled = List<List<F64>>()
   if is_resumed { learner = Learner.resume(learner.freeze()) }
@@ -118,13 +118,13 @@ test "only the readings that a model calls settled shape the curve" (
   }
 
   // The bins are just those of a learner that never saw the other readings.
-  filtered = learn(pump_settings(settle_time: 0s), settled)
+  filtered = learn(settling_in(settle_time: 0s), settled)
   expect learner.curve.to_json().cut_text(`"bins"`).1 == filtered.to_json().cut_text(`"bins"`).1
   expect filtered.to_json().contains(`"bins"`) and learner.curve.tally.total() == stream.size
 }
 
 test "the random streams have plenty of each outcome" {
-  var learner = Learner.new(pump_settings(settle_time: 2s))
+  var learner = Learner.new(settling_in(settle_time: 2s))
   for seed in 0..10 {
     for reading in random_stream(u64(seed)) { _ = feed(edit learner, reading) }
   }
@@ -136,7 +136,7 @@ test "the random streams have plenty of each outcome" {
 // Returns what becomes of a reading whose flow and draw have moved from one value to another.
 fn outcome_of_move(from: F64, to: F64, tolerance: F64) -> Outcome {
   var learner = Learner.new(Settings {
-    ..pump_settings(settle_time: 1s),
+    ..settling_in(settle_time: 1s),
     axes: [Axis.new("flow", [-1e100, 1e100], tolerance)],
     output: Output { better: :lower, tolerance },
   })

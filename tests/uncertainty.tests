@@ -1,7 +1,9 @@
 import math
 import random
 import responsecurve { Axis, Curve, Settings, compare, join }
-import ./helpers { cycle, estimate_at, learn, pump_settings, settings_for }
+import ./helpers {
+  cycle, estimate_at, is_significant, learn, pump_settings, settings_for, shortfall_of,
+}
 
 // The output's error has a part that keeps `persistence` of itself from one reading to the next,
 // and fresh noise whose size is `noise`. The wind changes once in `dwell` readings.
@@ -31,8 +33,7 @@ fn false_alarms_in_100(site: Site) -> Int {
   var rng = random.new(1), alarms = 0
   for _ in 0..100 {
     comparison = compare(watch(site, edit rng), watch(site, edit rng))
-    shortfall = comparison.shortfall else panic("nothing was compared")
-    if shortfall.amount.abs() > 2.0 * shortfall.standard_error { alarms += 1 }
+    if is_significant(shortfall_of(comparison)) { alarms += 1 }
   }
 
   alarms
@@ -53,7 +54,7 @@ test "standard errors are the size of the real errors, however the bins and the 
   var rng = random.new(1), of_shortfall = 0.0, of_estimate = 0.0
   for _ in 0..100 {
     (baseline, later) = (watch(site, edit rng), watch(site, edit rng))
-    shortfall = compare(baseline, later).shortfall else panic("nothing was compared")
+    shortfall = shortfall_of(compare(baseline, later))
     of_shortfall += (shortfall.amount / shortfall.standard_error).powi(2)
     for curve in [baseline, later] {
       estimate = estimate_at(curve, [9.0])
@@ -69,7 +70,7 @@ test "standard errors are the size of the real errors, however the bins and the 
 // them is the baseline, so long as the mix is the other one's.
 fn expect_overall_error(erring: Curve, exact: Curve, standard_error: F64) {
   for comparison in [compare(erring, exact), compare(exact, erring, :baseline)] {
-    shortfall = comparison.shortfall else panic("nothing was compared")
+    shortfall = shortfall_of(comparison)
     expect shortfall.amount.is_near(0.0, 1e-9)
     expect shortfall.standard_error.is_near(standard_error, 0.0005)
   }
@@ -137,7 +138,7 @@ fn expect_errors_of_one_learner(site: Site, grouping: Grouping, readings_each: S
     exact = learn(site.settings(), points.map(point => [point[0], 10.0 * point[0]]))
     parts = points.chunks(readings_each).map(part => learn(site.settings(), part))
     errors = [join_by(grouping, parts), learn(site.settings(), points)].map(
-      curve => compare(exact, curve).shortfall?.standard_error else panic("not compared")
+      curve => shortfall_of(compare(exact, curve)).standard_error
     )
     ratios.push(errors[0] / errors[1])
   }
