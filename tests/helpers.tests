@@ -58,6 +58,11 @@ pub fn cycle(points: [List<F64>], count: Size) -> List<List<F64>> {
   List.filled_by(count, i => points[i % points.size])
 }
 
+// Learns from 100 readings of each pair of a flow and its output.
+pub fn hundreds(pairs: [(F64, F64)], settings: Settings = flow_settings()) -> Curve {
+  learn(settings, pairs.flat_map(((flow, output)) => cycle([[flow, output]], 100)))
+}
+
 pub fn estimate_at(curve: Curve, conditions: [F64]) -> Estimate {
   :known(estimate) = curve.expected(conditions) else panic("the output should be known")
   estimate

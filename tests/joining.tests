@@ -1,4 +1,3 @@
-import math
 import random
 import responsecurve { Axis, Curve, Learner, Mix, Settings, Tally, compare, join }
 import ./helpers {

@@ -1,7 +1,7 @@
 // A bin with several conditions, in which the machine has run for long at a few set points.
 
 import random
-import responsecurve { Axis, Curve, Learner, Settings, compare, join }
+import responsecurve { Curve, Learner, compare, join }
 import ./helpers { estimate_at, learn, one_box, shortfall_of }
 
 const five: List<List<F64>> = [

@@ -1,11 +1,9 @@
-import random
-import responsecurve { Curve, Direction, Output, Settings, TimedCurve, Trend, compare, follow }
-import ./helpers { cycle, flow_settings, learn, on_day }
+// Which curves and bins a trend uses, its shortfalls over those, and when it fails. Its rate and
+// verdict are in verdict.tests.
 
-// Learns from 100 readings of each pair of a flow and its output.
-fn hundreds(pairs: [(F64, F64)], settings: Settings = flow_settings()) -> Curve {
-  learn(settings, pairs.flat_map(((flow, output)) => cycle([[flow, output]], 100)))
-}
+import random
+import responsecurve { Axis, Settings, TimedCurve, Trend, compare, follow, join }
+import ./helpers { cycle, flow_settings, hundreds, learn, on_day, pump_settings }
 
 const new_pump = [(45.0, 10.0), (55.0, 20.0), (65.0, 30.0)]
 const worn_pump = [(45.0, 10.5), (55.0, 21.0), (65.0, 31.5)]
@@ -83,63 +81,6 @@ test "a curve with nothing to compare is skipped whatever the limit" {
   expect trend.baseline_share_left_out == 1.0 and trend.rate is none and trend.verdict == :unclear
 }
 
-// The baseline's output is 10, and a curve comes every ten days.
-fn follow_outputs(
-  outputs: [F64],
-  better: Direction = :lower,
-  min_share_moved: F64 = 0.001,
-) -> Trend {
-  settings = Settings { ..flow_settings(), output: Output { better } }
-  follow(
-    hundreds([(45.0, 10.0)], settings),
-    List.filled_by(outputs.size, i => on_day(10 * i, hundreds([(45.0, outputs[i])], settings))),
-    min_share_moved: min_share_moved,
-  )
-}
-
-fn expect_rate(trend: Trend, per_day: F64, standard_error: F64, critical_t: F64) {
-  rate = trend.rate else panic("there should be a rate")
-  expect rate.per_day.is_near(per_day, 1e-12) and rate.standard_error.is_near(standard_error, 5e-7)
-  expect rate.critical_t.is_near(critical_t, 5e-4)
-}
-
-test "an output that keeps rising is worsening, or improving if higher is better" {
-  rising = follow_outputs([10.0, 10.1, 10.3, 10.4])
-  expect_rate(rising, 0.014, 0.001414, 4.303)
-  expect rising.verdict == :worsening
-
-  gaining = follow_outputs([10.0, 10.1, 10.3, 10.4], better: :higher)
-  expect_rate(gaining, -0.014, 0.001414, 4.303)
-  expect gaining.verdict == :improving
-}
-
-test "three of those curves aren't enough to tell" {
-  trend = follow_outputs([10.0, 10.1, 10.3])
-  expect_rate(trend, 0.015, 0.002887, 12.706)
-  expect trend.verdict == :unclear
-}
-
-// Outputs of NaN aren't binned, so the first and last curves are skipped.
-test "the line has to move by over 1e-9 of the output, from the first shortfall to the last" {
-  (step, verdict) = each((4.9e-9, "unclear"), (5.1e-9, "worsening"))
-  outputs = [F64.nan(), 10.0, 10.0 + step, 10.0 + 2.0 * step, F64.nan()]
-  expect follow_outputs(outputs, min_share_moved: each(0.0, 1e-12)).verdict.name == verdict
-}
-
-test "a straight line gets a verdict just if it moves by over a thousandth of the output" (
-  seed: u64,
-) {
-  var rng = random.new(seed)
-  expected = [10.0, -10.0, 3e-7, 4e9][rng.below(4)]
-  share = 0.001 * [0.01, 0.99, 1.01, 100.0][rng.below(4)]
-  move = [-1.0, 1.0][rng.below(2)] * share * expected.abs()
-  days = Set.of([0, 1, 2] + List.filled_by(rng.below(6), _ => rng.below(400))).keys().sorted()
-  span = F64(days[days.size - 1])
-  later = days.map(day => on_day(day, hundreds([(45.0, expected + move * F64(day) / span)])))
-  expect follow(hundreds([(45.0, expected)]), later).verdict
-    == if share < 0.001 { :unclear } else if move > 0.0 { :worsening } else { :improving }
-}
-
 test "a trend needs curves, rising times and a limit from 0 to 1" {
   curve = hundreds(new_pump)
   expect follow(curve, []) fails :no_curves
@@ -148,16 +89,86 @@ test "a trend needs curves, rising times and a limit from 0 to 1" {
   expect follow(curve, weeks([3]), each(-0.1, 1.1, F64.nan())) fails :invalid_limit
 }
 
-test "the share that the line has to move by is from 0 to 1" {
-  expect follow_outputs([10.0], min_share_moved: each(-0.1, 1.5, F64.nan())) fails :invalid_limit
-  expect follow_outputs([10.0, 15.0, 20.0], min_share_moved: 1.0).verdict == :unclear
-  expect follow_outputs([10.0, 16.0, 22.0], min_share_moved: 1.0).verdict == :worsening
-}
-
 test "every curve needs settings that a comparison accepts, even one with no readings" {
   baseline = hundreds(new_pump)
   stricter = hundreds(worn_pump[..each(0, 3)], Settings { ..flow_settings(), min_readings: 31 })
   expect follow(baseline, weeks([3]) + [on_day(7, stricter)]) fails :different_settings(1)
   nudged = hundreds(worn_pump[..2], flow_settings(edge: 50.000001))
   expect amounts(follow(baseline, weeks([3]) + [on_day(7, nudged)])) == [0.75, 0.75]
+}
+
+fn fine_settings(noise: F64 = 0.0) -> Settings {
+  pump_settings([Axis.even("flow", 40.0, 80.0, bins: 8, tolerance: 1.0, noise: noise)])
+}
+
+// The pump runs evenly from one flow to another, and wear adds this share to its draw.
+fn readings(low: F64, high: F64, count: Size, wear: F64, edit rng: random.Rng) -> List<List<F64>> {
+  List.filled_by(count, _ => {
+    flow = low + (high - low) * rng.float()
+    [flow, 0.2 * flow * (1.0 + wear) + 0.02 * rng.normal()]
+  })
+}
+
+// Demand rises every week, and each day is too short to be compared by itself.
+fn twelve_weeks(wear_in: fn(Int) -> F64, edit rng: random.Rng) -> List<TimedCurve> {
+  List.filled_by(12, week => {
+    low = 40.0 + 0.75 * F64(week)
+    days = List.filled_by(7, _ => {
+      learn(fine_settings(), readings(low, low + 30.0, 60, wear_in(week), edit rng))
+    })
+
+    on_day(7 * week, join(days))
+  })
+}
+
+test "demand that rises into other bins doesn't look like growing wear, and real wear still does" {
+  var rng = random.new(1), false_verdicts = 0
+  for _ in 0..40 {
+    baseline = learn(fine_settings(), readings(40.0, 80.0, 800, 0.0, edit rng))
+    steady = twelve_weeks(_ => 0.05, edit rng)
+    one_by_one = steady.filter_map(week => compare(baseline, week.curve, :baseline).shortfall)
+    expect one_by_one[11].amount - one_by_one[0].amount > 0.06
+    if follow(baseline, steady).verdict != :unclear { false_verdicts += 1 }
+
+    // The shared bins' flows average about 60, so this is 0.012 kW a week.
+    growing = follow(baseline, twelve_weeks(week => 0.05 + 0.001 * F64(week), edit rng))
+    expect growing.verdict == :worsening
+    expect growing.rate is some(rate) and (7.0 * rate.per_day).is_near(0.012, 0.001)
+  }
+
+  expect false_verdicts <= 5
+}
+
+// A baseline with no errors of its own is the same in each bin, whatever other bins it has. So one
+// that has learned only the trend's bins gives a plain comparison over just those.
+test "each shortfall is a comparison's, over just the bins that the curves share" (seed: u64) {
+  var rng = random.new(seed)
+  settings = Settings { ..fine_settings(noise: [0.0, 0.25][rng.below(2)]), min_readings: 8 }
+  exact: List<List<F64>> = readings(40.0, 75.0, 150, 0.0, edit rng).map(at => [at[0], 10.0])
+  baseline = learn(settings, exact)
+  later = List.filled_by(1 + rng.below(4), day => {
+    points = readings(40.0 + 15.0 * rng.float(), 60.0 + 20.0 * rng.float(), 120, 0.1, edit rng)
+    on_day(day, learn(settings, points.map(point => [point[0], point[1] + 0.1 * rng.normal()])))
+  })
+
+  limit = rng.float()
+  trend = follow(baseline, later, limit)
+  own = later.map(timed => compare(baseline, timed.curve, :baseline))
+  used = own.filter(each => each.shortfall is not none and each.baseline.share_left_out() <= limit)
+  shared = compare(baseline, baseline).compared.map(bin => bin.region).filter(region => {
+    not used.is_empty() and used.all(each => each.compared.any(bin => bin.region == region))
+  })
+
+  expect trend.bins == shared
+  narrowed = learn(settings, exact.filter(point => shared.any(region => {
+    region.intervals[0].low <= point[0] < region.intervals[0].high
+  })))
+
+  for i, entry in trend.entries {
+    expect entry.is_skipped == not used.has(own[i]) and entry.left_out == own[i].left_out
+    if entry.is_skipped { continue }
+    wanted = compare(narrowed, later[i].curve, :baseline)
+    expect entry.shortfall == wanted.shortfall
+    expect entry.share_left_out == wanted.later.share_left_out()
+  }
 }

@@ -1,9 +1,75 @@
-// Trends of a pump whose demand drifts from week to week.
+// A trend's rate and verdict: first for outputs that are given, and then for a pump whose demand
+// drifts from week to week. The curves and bins that a trend uses are in trend.tests.
 
 import math
 import random
-import responsecurve { Axis, Curve, Learner, TimedCurve, Trend, Verdict, follow }
-import ./helpers { cycle, flow_settings, learn, on_day, one_bin, pump_settings }
+import responsecurve {
+  Axis, Curve, Direction, Learner, Output, Settings, TimedCurve, Trend, Verdict, follow,
+}
+import ./helpers { cycle, flow_settings, hundreds, learn, on_day, one_bin, pump_settings }
+
+// The baseline's output is 10, and a curve comes every ten days.
+fn follow_outputs(
+  outputs: [F64],
+  better: Direction = :lower,
+  min_share_moved: F64 = 0.001,
+) -> Trend {
+  settings = Settings { ..flow_settings(), output: Output { better } }
+  follow(
+    hundreds([(45.0, 10.0)], settings),
+    List.filled_by(outputs.size, i => on_day(10 * i, hundreds([(45.0, outputs[i])], settings))),
+    min_share_moved: min_share_moved,
+  )
+}
+
+fn expect_rate(trend: Trend, per_day: F64, standard_error: F64, critical_t: F64) {
+  rate = trend.rate else panic("there should be a rate")
+  expect rate.per_day.is_near(per_day, 1e-12) and rate.standard_error.is_near(standard_error, 5e-7)
+  expect rate.critical_t.is_near(critical_t, 5e-4)
+}
+
+test "an output that keeps rising is worsening, or improving if higher is better" {
+  rising = follow_outputs([10.0, 10.1, 10.3, 10.4])
+  expect_rate(rising, 0.014, 0.001414, 4.303)
+  expect rising.verdict == :worsening
+
+  gaining = follow_outputs([10.0, 10.1, 10.3, 10.4], better: :higher)
+  expect_rate(gaining, -0.014, 0.001414, 4.303)
+  expect gaining.verdict == :improving
+}
+
+test "three of those curves aren't enough to tell" {
+  trend = follow_outputs([10.0, 10.1, 10.3])
+  expect_rate(trend, 0.015, 0.002887, 12.706)
+  expect trend.verdict == :unclear
+}
+
+// Outputs of NaN aren't binned, so the first and last curves are skipped.
+test "the line has to move by over 1e-9 of the output, from the first shortfall to the last" {
+  (step, verdict) = each((4.9e-9, "unclear"), (5.1e-9, "worsening"))
+  outputs = [F64.nan(), 10.0, 10.0 + step, 10.0 + 2.0 * step, F64.nan()]
+  expect follow_outputs(outputs, min_share_moved: each(0.0, 1e-12)).verdict.name == verdict
+}
+
+test "a straight line gets a verdict just if it moves by over a thousandth of the output" (
+  seed: u64,
+) {
+  var rng = random.new(seed)
+  expected = [10.0, -10.0, 3e-7, 4e9][rng.below(4)]
+  share = 0.001 * [0.01, 0.99, 1.01, 100.0][rng.below(4)]
+  move = [-1.0, 1.0][rng.below(2)] * share * expected.abs()
+  days = Set.of([0, 1, 2] + List.filled_by(rng.below(6), _ => rng.below(400))).keys().sorted()
+  span = F64(days[days.size - 1])
+  later = days.map(day => on_day(day, hundreds([(45.0, expected + move * F64(day) / span)])))
+  expect follow(hundreds([(45.0, expected)]), later).verdict
+    == if share < 0.001 { :unclear } else if move > 0.0 { :worsening } else { :improving }
+}
+
+test "the share that the line has to move by is from 0 to 1" {
+  expect follow_outputs([10.0], min_share_moved: each(-0.1, 1.5, F64.nan())) fails :invalid_limit
+  expect follow_outputs([10.0, 15.0, 20.0], min_share_moved: 1.0).verdict == :unclear
+  expect follow_outputs([10.0, 16.0, 22.0], min_share_moved: 1.0).verdict == :worsening
+}
 
 // The true flow cycles around this level, and the meter reads high and low by turns, by its noise.
 fn at_level(level: F64, noise: F64, draw: fn(F64) -> F64) -> Curve {
