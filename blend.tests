@@ -2,7 +2,7 @@ import random
 
 const triangle = [0.0, 0.0, 8.0, 0.0, 0.0, 8.0]
 
-test "the check accepts only a true weighted average" {
+test "the check of a blend accepts only a true weighted average" {
   expect is_blend(triangle, [0.5, 0.25, 0.25], [2.0, 2.0])
   expect not is_blend(triangle, [0.5, 0.25, 0.25], each([2.0, 2.00001], [1.99999, 2.0]))
   expect not is_blend(triangle, [0.5, 0.25, 0.25], [2.0, F64.nan()])
@@ -11,7 +11,7 @@ test "the check accepts only a true weighted average" {
   expect not is_blend(triangle, [1.0, 0.0], [0.0, 0.0])
 }
 
-test "the units of an axis don't matter" {
+test "the units of an axis don't matter to a blend" {
   unit = each(1e-310, 1e-9, 1.0, 1e99)
   points = [0.0, 0.0, 8.0, 0.0, 0.0, 8.0 * unit]
   expect find_blend(points, [4.0, 4.0 * unit]) is not none
@@ -29,7 +29,9 @@ fn is_separable(points: [(Int, Int)], target: (Int, Int)) -> Bool {
   false
 }
 
-test "it agrees with exact arithmetic on a small lattice, which is full of ties" (seed: u64) {
+test "the search for a blend agrees with exact arithmetic on a small lattice, which is full of ties" (
+  seed: u64,
+) {
   var rng = random.new(seed)
   points = List.filled_by(1 + rng.below(7), _ => (rng.below(5), rng.below(5)))
   var flat = List<F64>()

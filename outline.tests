@@ -9,7 +9,7 @@ fn outline_of(points: [List<F64>]) -> Outline {
 // A kept point stands in for the mean, so that only the kept points count.
 fn Outline.covers(self, point: [F64]) -> Bool { @surrounds(@points[..point.size], point) }
 
-test "it keeps a bounded number of points, all of them real" (seed: u64) {
+test "an outline keeps a bounded number of points, all of them real" (seed: u64) {
   var rng = random.new(seed), outline = Outline {}
   size = 2 + rng.below(3)
   points = List.filled_by(250, _ => List.filled_by(size, _ => rng.normal()))

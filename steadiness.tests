@@ -10,7 +10,7 @@ fn steady_seconds(settle_time: Duration, readings: [(Int, F64)]) -> List<Int> {
   steady
 }
 
-test "it waits at the start, and again after a step" {
+test "the detector waits at the start, and again after a step" {
   readings = List.filled_by(10, second => (second, if second < 5 { 10.0 } else { 20.0 }))
   expect steady_seconds(3s, readings) == [3, 4, 8, 9]
 }
@@ -57,7 +57,10 @@ fn model_is_steady(history: [Sample], settle_seconds: Int) -> Bool {
   false
 }
 
-test "it agrees with a model that keeps every reading" (settle_seconds: Small, steps: List<Step>) {
+test "the detector agrees with a model that keeps every reading" (
+  settle_seconds: Small,
+  steps: List<Step>,
+) {
   var detector = Detector.new([1.0, 2.0], settle_seconds * 1s, max_gap: 3s)
   var history = List<Sample>(), second = 0
   for step in steps {
@@ -70,7 +73,7 @@ test "it agrees with a model that keeps every reading" (settle_seconds: Small, s
   }
 }
 
-test "it agrees with the model on a long random walk" {
+test "the detector agrees with a slow model on a long random walk" {
   var detector = Detector.new([1.0, 2.0], 9s, max_gap: 3s), rng = random.new(1)
   var history = List<Sample>(), second = 0, a = 0, b = 0, steady = 0
   for _ in 0..5000 {
@@ -86,7 +89,7 @@ test "it agrees with the model on a long random walk" {
   expect 1000 < steady < 4500
 }
 
-test "it only remembers the window" {
+test "the detector only remembers the readings of one settle time" {
   var detector = Detector.new([1.0], 5s, max_gap: 3s)
   for i in 0..1000 { _ = detector.observe(Moment.from_seconds(i), [F64(-i)]) }
   expect detector.signals[0].peak.candidates.size == 5

@@ -146,7 +146,7 @@ test "curves with different settings aren't compared" {
   }
 }
 
-test "nor are curves whose axes differ by more than rounding" {
+test "curves whose axes differ by more than rounding aren't compared" {
   axis = Axis.new("x", [0.0, 1.0, 1e9], 1.0)
   settings = Settings { ..settings_for([]), axes: [axis] }
   for axes in [

@@ -21,14 +21,14 @@ test "an earlier curve with two conditions is read, and isn't extended" {
 
 // Weighted by the first condition, the readings average to (7, 0), and by the second to (0, 7).
 // Weighted by how far each is below 9, they average to (2/3, 3) and (3, 2/3).
-test "it still answers among the averages that its moments give" {
+test "a curve without outlines answers among the averages that its moments give" {
   curve = Curve.from_json(two_axes)
   conditions = each([7.0, 0.0], [0.0, 7.0], [3.5, 3.5], [2.0 / 3.0, 3.0], [3.0, 2.0 / 3.0])
   expect estimate_at(curve, conditions).output.is_near(conditions[0] + conditions[1], 1e-9)
   expect curve.expected(each([7.01, 0.0], [3.51, 3.51], [1.8, 1.8])) is :not_observed
 }
 
-test "new readings widen its outline, which is saved" {
+test "new readings widen an earlier curve's outline, which is saved" {
   var learner = Learner.resume(Curve.from_json(two_axes))
   _ = learner.add(Moment.epoch(), [9.0, 9.0], 18.0)
   curve = Curve.from_json(learner.curve.to_json())
@@ -135,7 +135,7 @@ test "readings that were saved without periods keep their own average after a re
   expect join([learner.curve]).to_json().contains(`{"first":0,"count":16,"means":[45,12]}`)
 }
 
-test "one such reading among many doesn't spoil the joined save" (seed: u64) {
+test "one reading without a period, among many others, doesn't spoil a joined save" (seed: u64) {
   var rng = random.new(seed)
   settings = pump_settings([Axis.new("x", [0.0, 1e14], 1.0)])
   var learner = Learner.resume(saved_without("periods", learn(settings, [[1e13, 1.0]])))

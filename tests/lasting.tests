@@ -174,7 +174,7 @@ test "an error that's shared by several bins doesn't look like wear" {
   expect false_alarms_in_100(Site { bins: 20, dwell: 1, persistence: 0.9, noise: 0.0 }) <= 12
 }
 
-test "nor does a lasting error that's hidden under fresh noise" {
+test "a lasting error that's hidden under fresh noise doesn't look like wear" {
   expect false_alarms_in_100(Site { bins: 1, dwell: 1, persistence: 0.95, noise: 1.0 }) <= 12
 }
 

@@ -63,18 +63,18 @@ test "no move within a bin looks like wear, however far apart the baseline's set
   expect_only_real_wear(flow_only, [[42.0], [42.0 + gap]], [[42.0 + move]])
 }
 
-test "nor does the same move in many bins" {
+test "the same move in many noisy bins doesn't look like wear" {
   before: List<List<F64>> = List.filled_by(20, i => [10.0 * F64(i / 2) + [4.0, 6.0][i % 2]])
   expect_only_real_wear(flow_only, before, before.filter(point => point[0] % 10.0 == 6.0))
 }
 
 // Its average flow is uncertain, and its outputs have no scatter to show it.
-test "nor does a short visit to one set point" {
+test "a short visit to one noisy set point doesn't look like wear" {
   expect_only_real_wear(flow_only, [[42.0], [48.0]], [[45.0]], later_readings: 30)
 }
 
 // Across their trend, all of the baseline's spread is noise.
-test "nor does a move along or across the trend of conditions that moved together" {
+test "a move along or across the trend of conditions that moved together doesn't look like wear" {
   pump = Pump {
     noises: each([0.25, 0.25], [0.25, 0.05], [0.25, 0.0]),
     slopes: each([0.2, 0.0], [0.0, 0.2], [0.1, 0.1]),
@@ -84,12 +84,12 @@ test "nor does a move along or across the trend of conditions that moved togethe
   expect_only_real_wear(pump, [[43.0, 23.0], [45.0, 25.0], [47.0, 27.0]], [after])
 }
 
-test "nor does a move in one condition, if another hardly varied but did so in step with it" {
+test "a move in one condition doesn't look like wear, if another varied slightly in step with it" {
   pump = Pump { noises: [0.25, 0.0], slopes: [0.2, 0.0] }
   expect_only_real_wear(pump, [[45.0, 25.0], [44.6, 22.0], [45.4, 28.0]], [[45.0, 27.5]])
 }
 
-test "nor does a move among conditions that varied separately, whichever way their slopes go" {
+test "a move among conditions that varied separately doesn't look like wear, whatever their slopes" {
   pump = Pump { noises: [each(0.0, 0.25), 0.25], slopes: [0.2, each(0.2, -0.2)] }
   corners: List<List<F64>> = [[44.0, 24.0], [44.0, 26.0], [46.0, 24.0], [46.0, 26.0]]
   expect_only_real_wear(pump, corners, [corners[each(0, 1)]])

@@ -34,7 +34,7 @@ test "two conditions that were never high together say nothing of that corner" {
   }
 }
 
-test "a curve that ran only in that corner isn't compared" {
+test "a curve that ran only in a corner that the other never reached isn't compared" {
   edges = learn_sums(along_axes(2))
   corner = learn_sums(List.filled(40, [9.0, 9.0]))
   mix = each(Mix.all)

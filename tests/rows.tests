@@ -97,13 +97,13 @@ test "the curve isn't extended to reach a center" {
   expect described(curve) == ["flow 40 to 50: 30 readings, not observed at [45]"]
 }
 
-test "nor to a combination whose conditions were only seen apart" {
+test "a row has no output if its center's conditions were only seen apart" {
   points = cycle([[41.0, 1.0, 43.0], [48.0, 1.0, 50.0], [41.0, 8.0, 57.0]], 30)
   expect described(learn(pump_settings(flow_and_head()), points))
     == ["flow 40 to 50, head 0 to 10: 30 readings, not observed at [45, 5]"]
 }
 
-test "nor from a set point whose noise reaches the center" {
+test "a row has no output if only a set point's noise reaches its center" {
   points = cycle([[44.9, 9.0], [45.5, 9.0]], 30)
   expect only_estimate(learn(flow_settings(), points)).output == 9.0
   expect described(learn(flow_settings(noise: 0.25), points))

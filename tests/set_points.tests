@@ -31,7 +31,7 @@ test "a bin doesn't forget a set point, so wear there shows" {
   expect shortfall_of(compare(baseline, worn)).amount.is_near(0.88, 1e-9)
 }
 
-test "it answers at all five in any order, learned whole or joined, and not beyond them" {
+test "a bin answers at five set points in any order, learned whole or joined, and not beyond them" {
   var rest = five, order = List<List<F64>>()
   while not rest.is_empty() { order.push(rest.remove(each(0..rest.size))) }
   joined = join(order.map(set_point => learn_draws(List.filled(200, set_point))))
@@ -53,7 +53,7 @@ fn answers_at_all(curve: Curve, set_points: [List<F64>]) -> Bool {
   set_points.all(set_point => curve.expected(set_point) is :known(_))
 }
 
-test "it answers at all five if they wobble" {
+test "a bin answers at five set points that wobble" {
   var rng = random.new(1), answered = 0
   for _ in 0..50 {
     if answers_at_all(learn_draws(wobbled(in_turn(five, 200), edit rng)), five) { answered += 1 }

@@ -114,7 +114,7 @@ fn watch(stays: [(F64, Int)], wear: F64, edit rng: random.Rng) -> Curve {
   )
 }
 
-test "nor does a spell with a meter whose errors are random" {
+test "with a meter whose errors are random, a spell neither hides wear nor shows false wear" {
   (flow, count) = each((47.0, 0), (47.0, 80), (47.0, 110), (46.0, 200), (44.3, 200), (41.0, 20))
   var rng = random.new(1), found = 0, false_alarms = 0
   for _ in 0..50 {

@@ -50,7 +50,7 @@ test "a curve that leaves out too much is skipped, and changes nothing else" {
   expect reasons(trend, 3) == ["flow 50 to 60: thin_later", "flow 60 to 70: thin_later"]
 }
 
-test "a looser limit uses that curve, and fewer bins" {
+test "a looser limit uses a curve that misses most bins, and so keeps fewer bins" {
   trend = follow(hundreds(new_pump), weeks([3, 2, 3, 1]), each(0.7, 2.0 / 3.0))
   expect amounts(trend) == [0.5, 0.5, 0.5, 0.5] and trend.baseline_share_left_out == 2.0 / 3.0
 }

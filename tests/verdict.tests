@@ -38,7 +38,7 @@ test "an output that keeps rising is worsening, or improving if higher is better
   expect gaining.verdict == :improving
 }
 
-test "three of those curves aren't enough to tell" {
+test "three rising outputs with some scatter aren't enough for a verdict" {
   trend = follow_outputs([10.0, 10.1, 10.3])
   expect_rate(trend, 0.015, 0.002887, 12.706)
   expect trend.verdict == :unclear
@@ -117,7 +117,7 @@ test "a noisy meter doesn't get a healthy pump a verdict when demand drifts" {
   expect trend.verdict == :unclear and follow_noisy(drift, 0.001, share).verdict != :improving
 }
 
-test "clear wear still gets its verdict" {
+test "clear wear gets its verdict, though the meter is noisy and demand drifts" {
   (drift, wear) = each((0.1, 0.05), (-0.1, 0.05), (0.0, 0.005))
   expect follow_noisy(drift, wear, each(0.001, 0.0)).verdict == :worsening
 }
