@@ -1,6 +1,6 @@
 import random
 import responsecurve { Axis, Curve, Estimate, Learner, Region, Row, Settings, join }
-import ./helpers { cycle, flow_settings, learn, pump_settings }
+import ./helpers { cycle, estimate_at, flow_settings, learn, pump_settings }
 
 // Shows each row on a line, with its output rounded.
 fn described(curve: Curve) -> List<Text> {
@@ -53,6 +53,16 @@ test "a center is halfway between its own bin's edges" {
   settings = pump_settings([Axis.new("flow", [0.0, 1.0, 5.0], 1.0)])
   curve = learn(settings, cycle([[1.0, 2.0], [5.0, 10.0]], 30))
   expect described(curve) == ["flow 1 to 5: 30 readings, 6.000000 at [3]"]
+}
+
+test "readings on the last bin's two edges are both in it, and in no other" {
+  settings = pump_settings([Axis.new("flow", [40.0, 50.0, 60.0], 1.0)])
+  curve = learn(settings, cycle([[50.0, 10.0]], 30) + cycle([[60.0, 12.0]], 30))
+  expect described(curve) == ["flow 50 to 60: 60 readings, 11.000000 at [55]"]
+  expect estimate_at(curve, [60.0]).output.is_near(12.0, 1e-9)
+  expect curve.expected([49.999]) is :too_few_readings
+  expect curve.expected([60.001]) is :out_of_range
+  expect curve.needs().map(need => ("{need.region}", need.missing)) == [("flow 40 to 50", 30)]
 }
 
 // Returns ten readings at each combination, whose output is the flow plus twice the head.

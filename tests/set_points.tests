@@ -130,3 +130,42 @@ test "a condition that differs only in its last digit doesn't put a set point of
   set_points = each([first, second], [second, first]).map(point => copy point[..size])
   expect answers_at_all(learn_draws(in_turn(set_points, each(20, 200, 2000))), set_points)
 }
+
+// Each is (45, 45, 45) plus 1, 2 and 3, in some order and with some signs. They're in rising order.
+fn forty_eight() -> List<List<F64>> {
+  var combinations = List<List<F64>>()
+  for a in -3..=3 {
+    for b in -3..=3 {
+      for c in -3..=3 {
+        if [a.abs(), b.abs(), c.abs()].sorted() == [1, 2, 3] {
+          combinations.push([a, b, c].map(step => 45.0 + F64(step)))
+        }
+      }
+    }
+  }
+
+  combinations
+}
+
+// Every one is a corner, and there are just as many as a thinned outline is sure to keep.
+fn expect_just_the_forty_eight(curve: Curve) {
+  expect forty_eight().size == 48
+  for combination in forty_eight() {
+    expect estimate_at(curve, combination).output.is_near(0.2 * combination[0], 1e-9)
+  }
+
+  expect curve.expected([48.0, 47.0, 47.0]) is :not_observed
+}
+
+test "a bin with three conditions answers at each of 48 combinations, and not beyond them" {
+  expect_just_the_forty_eight(learn_draws(in_turn(forty_eight(), 20)))
+}
+
+test "48 curves that each had one combination answer at them all, joined at once or one by one" {
+  curves = forty_eight().map(combination => learn_draws(List.filled(20, combination)))
+  expect_just_the_forty_eight(join(curves))
+
+  var total = curves[0]
+  for curve in curves[1..] { total = join([total, curve]) }
+  expect_just_the_forty_eight(total)
+}

@@ -2,7 +2,7 @@
 
 import math
 import random
-import responsecurve { Axis, Curve, compare, follow }
+import responsecurve { Axis, Curve, compare, follow, join }
 import ./helpers { estimate_at, learn, on_day, one_bin, pump_settings, shortfall_of, shows_change }
 
 // The pump runs at each flow for that many readings, and draws this share more than when it was
@@ -57,6 +57,16 @@ test "after a spell, a bin answers as far as the fit misses only a quarter of th
   estimate = estimate_at(baseline, [flow])
   error = (estimate.output - 0.2 * flow).abs()
   expect error <= 0.0125 and error <= estimate.standard_error
+}
+
+test "a spell that's joined to the usual set point, in either order, answers just near that one" {
+  (spell, usual) = (run([(47.0, 400)]), run([(45.0, 9600)]))
+  joined = join(each([spell, usual], [usual, spell]))
+  estimate = estimate_at(joined, [45.0])
+  expect estimate.output.is_near(9.0046, 5e-5)
+  expect joined.rows().map(row => row.expected) == [:known(estimate)]
+  expect joined.expected([45.29]) is :known(_)
+  expect joined.expected([each(45.3, 47.0)]) is :not_observed
 }
 
 // Each stay is some true conditions, whose sum is the draw, less any wear. It has four readings, in

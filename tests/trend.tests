@@ -2,8 +2,8 @@
 // verdict are in verdict.tests.
 
 import random
-import responsecurve { Axis, Settings, TimedCurve, Trend, compare, follow, join }
-import ./helpers { cycle, flow_settings, hundreds, learn, on_day, pump_settings }
+import responsecurve { Axis, InvalidTrend, Settings, TimedCurve, Trend, compare, follow, join }
+import ./helpers { cycle, flow_settings, hundreds, learn, on_day, one_bin, pump_settings }
 
 const new_pump = [(45.0, 10.0), (55.0, 20.0), (65.0, 30.0)]
 const worn_pump = [(45.0, 10.5), (55.0, 21.0), (65.0, 31.5)]
@@ -87,6 +87,19 @@ test "a trend needs curves, rising times and a limit from 0 to 1" {
   expect follow(curve, [0, 7, 7].map(day => on_day(day, curve))) fails :time_not_rising(2)
   expect follow(curve, [7, 0].map(day => on_day(day, curve))) fails :time_not_rising(1)
   expect follow(curve, weeks([3]), each(-0.1, 1.1, F64.nan())) fails :invalid_limit
+}
+
+test "a trend reports the first failure that applies" {
+  curve = learn(one_bin(), cycle([[45.0, 9.0]], 30))
+  stricter = learn(Settings { ..one_bin(), min_readings: 31 }, cycle([[45.0, 9.0]], 30))
+  expect follow(curve, [], 1.5) fails :no_curves
+  expect follow(curve, [on_day(7, curve), on_day(7, stricter)], 1.5) fails :time_not_rising(1)
+
+  later = [on_day(0, curve), on_day(7, stricter)]
+  expect follow(curve, later, 1.5) fails :invalid_limit
+  expect follow(curve, later) fails :different_settings(1)
+  expect "{InvalidTrend.different_settings(1)}"
+    == "the curve at index 1 doesn't have the baseline's settings"
 }
 
 test "every curve needs settings that a comparison accepts, even one with no readings" {

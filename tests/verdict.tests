@@ -4,7 +4,7 @@
 import math
 import random
 import responsecurve {
-  Axis, Curve, Direction, Learner, Output, Settings, TimedCurve, Trend, Verdict, follow,
+  Axis, Curve, Direction, Learner, Output, Rate, Settings, TimedCurve, Trend, Verdict, follow,
 }
 import ./helpers { cycle, flow_settings, hundreds, learn, on_day, one_bin, pump_settings }
 
@@ -71,6 +71,12 @@ test "the share that the line has to move by is from 0 to 1" {
   expect follow_outputs([10.0, 16.0, 22.0], min_share_moved: 1.0).verdict == :worsening
 }
 
+test "a rate that's judged by itself needs no least move, unless it's given one" {
+  rate = Rate { per_day: 1e-6, standard_error: 0.0, critical_t: 4.0 }
+  expect rate.verdict(days: 1.0, expected: 10.0) == :worsening
+  expect rate.verdict(days: 1.0, expected: 10.0, min_share: 0.001) == :unclear
+}
+
 // The true flow cycles around this level, and the meter reads high and low by turns, by its noise.
 fn at_level(level: F64, noise: F64, draw: fn(F64) -> F64) -> Curve {
   learn(
@@ -115,6 +121,20 @@ test "a noisy meter doesn't get a healthy pump a verdict when demand drifts" {
   trend = follow_noisy(drift, 0.0, share)
   expect trend.rate is some(rate) and rate.per_day.is_near(per_day, 5e-7)
   expect trend.verdict == :unclear and follow_noisy(drift, 0.001, share).verdict != :improving
+}
+
+test "curves with no readings change neither a rate, its standard error nor the verdict" {
+  baseline = at_level(45.0, 0.25, straight)
+  weeks = List.filled_by(8, i => on_day(7 * (i + 1), at_level(45.1 + 0.1 * F64(i), 0.25, straight)))
+  trend = follow(baseline, weeks, min_share_moved: 0.0)
+  expect trend.rate is some(rate)
+    and rate.per_day.is_near(0.000245, 5e-7)
+    and rate.standard_error.is_near(0.000245, 5e-7)
+  expect trend.verdict == :unclear
+
+  empty = [0, 24, 400].map(day => on_day(day, learn(baseline.settings, [])))
+  padded = follow(baseline, (weeks + empty).sorted_by(timed => timed.time), min_share_moved: 0.0)
+  expect padded.rate == trend.rate and padded.verdict == :unclear
 }
 
 test "clear wear gets its verdict, though the meter is noisy and demand drifts" {
