@@ -4,15 +4,9 @@
 // end of it to the other would seem to have changed.
 
 import math
+import ./components { Component, split_conditions, unexplained_part }
 import ./moments { Moments }
 import ./periods { Period, Periods, Pulls }
-
-// A condition is left out of the fit if the others explain all but this share of its variance,
-// since the rest could be rounding error.
-const negligible_share = 1e-9
-
-// So is one whose standard deviation is at most this share of its size, which is its last digits.
-const last_digits = 1e-15
 
 // How many standard deviations a combination of conditions may lie from the trend of the readings.
 const max_distance_from_trend = 4.0
@@ -20,10 +14,6 @@ const max_distance_from_trend = 4.0
 // `standard_error` is the uncertainty of the typical output, and `scatter` is the standard
 // deviation of single readings around it.
 pub data Estimate { output: F64, standard_error: F64, scatter: F64, readings: Int }
-
-// A weighted sum of the variables, measured from their means, and the sum of its squares over the
-// readings.
-data Component { weights: List<F64>, squares: F64 }
 
 // The fit is by least squares. The components are the conditions, each less what the earlier ones
 // explain of it, and the residual is the output, less what they all explain. A component that
@@ -36,63 +26,9 @@ pub type Fit {
 }
 
 pub fn Fit.new(moments: Moments) -> Fit {
-  output = moments.means.size - 1
-  var components = List<Component>(), unvaried = List<Component>()
-  for condition in 0..output {
-    component = unexplained_part(moments, condition, components)
-    floor = rounding_floor(moments, condition)
-    if component.squares > floor {
-      components.push(component)
-    } else {
-      unvaried.push(Component { ..component, squares: floor })
-    }
-  }
-
-  residual = unexplained_part(moments, output, components)
+  (components, unvaried) = split_conditions(moments, _ => true)
+  residual = unexplained_part(moments, moments.output(), components)
   Fit { moments, components, unvaried, residual }
-}
-
-fn rounding_floor(moments: Moments, variable: Int) -> F64 {
-  of_spread = moments.deviations.at(variable, variable) * negligible_share
-  of_size = F64(moments.count) * (moments.means[variable] * last_digits).powi(2)
-  max(max(of_spread, of_size), F64.smallest_normal())
-}
-
-// One step of Gram-Schmidt.
-fn unexplained_part(moments: Moments, variable: Int, earlier: [Component]) -> Component {
-  var weights = List.filled(moments.means.size, 0.0)
-  weights[variable] = 1.0
-  for component in earlier {
-    slope = moments.deviations.between(weights, component.weights) / component.squares
-    for i, edit weight in weights { weight -= slope * component.weights[i] }
-  }
-
-  // Rounding can take a perfect fit just below zero.
-  squares = max(moments.deviations.between(weights, weights), 0.0)
-  Component { weights, squares }
-}
-
-// The part of one condition that some others don't explain. `spread` is its standard deviation
-// among the readings, `slope` is how the output follows it, and `distance` is how far a query is
-// from its mean.
-pub data OwnPart { spread: F64, slope: F64, distance: F64 }
-
-// It's none if that part never varied.
-pub fn own_part(moments: Moments, condition: Int, others: [Int], query: [F64]) -> OwnPart? {
-  var components = List<Component>()
-  for other in others {
-    component = unexplained_part(moments, other, components)
-    if component.squares > rounding_floor(moments, other) { components.push(component) }
-  }
-
-  part = unexplained_part(moments, condition, components)
-  if part.squares <= rounding_floor(moments, condition) { return none }
-  residual = unexplained_part(moments, moments.means.size - 1, [part])
-  OwnPart {
-    spread: (part.squares / F64(moments.count)).sqrt(),
-    slope: -residual.weights[condition],
-    distance: part.value_at(query, moments.means),
-  }
 }
 
 // It takes two more readings than there are conditions to be sure of having some scatter to
@@ -105,7 +41,7 @@ pub fn Fit.estimate(self, conditions: [F64]) -> Estimate {
   leverage = 1.0 / F64(readings) + @leverage(@components, conditions)
 
   // The fit passes through the means, and on it the residual is zero.
-  output = @moments.means[conditions.size] - @value_of(@residual, conditions)
+  output = @moments.means[conditions.size] - @moments.value_of(@residual.weights, conditions)
   standard_error = scatter * (leverage * @redundancy()).sqrt()
   Estimate { output, standard_error, scatter, readings }
 }
@@ -134,8 +70,11 @@ pub fn Fit.lasting_error(self, periods: Periods, conditions: [F64]) -> F64 {
 
   // In the bin's average, where all readings weigh the same, the fit hides the least.
   count = @moments.count
-  of_total =
-    periods.pulls(length, count, period => F64(period.count) * @value_of(@residual, period.means))
+  of_total = periods.pulls(
+    length,
+    count,
+    period => F64(period.count) * @moments.value_of(@residual.weights, period.means),
+  )
   hidden = min(of_total.standard_error() * (max(unseen, 0.0) / F64(count)).sqrt(), @scatter())
   periods.pulls(length, count, period => @pull_of(period, tilt)).standard_error().hypot(hidden)
 }
@@ -167,7 +106,7 @@ fn Fit.unseen_variance(self, periods: [Period], tilt: Component) -> F64 {
 fn Fit.tilt(self, conditions: [F64]) -> Component {
   var weights = List.filled(@moments.means.size, 0.0)
   for component in @components {
-    slope = @value_of(component, conditions) / component.squares
+    slope = @moments.value_of(component.weights, conditions) / component.squares
     for i, edit weight in weights { weight += slope * component.weights[i] }
   }
 
@@ -176,12 +115,12 @@ fn Fit.tilt(self, conditions: [F64]) -> Component {
 
 // The total of the weights of a period's readings.
 fn Fit.weight_of(self, period: Period, tilt: Component) -> F64 {
-  F64(period.count) * (1.0 / F64(@moments.count) + @value_of(tilt, period.means))
+  F64(period.count) * (1.0 / F64(@moments.count) + @moments.value_of(tilt.weights, period.means))
 }
 
 // The sum of a period's errors, each times its reading's weight.
 fn Fit.pull_of(self, period: Period, tilt: Component) -> F64 {
-  var pull = @weight_of(period, tilt) * @value_of(@residual, period.means)
+  var pull = @weight_of(period, tilt) * @moments.value_of(@residual.weights, period.means)
   for i, weight in @residual.weights { pull += weight * period.product(i, tilt.weights) }
   pull
 }
@@ -215,16 +154,8 @@ pub fn Fit.is_off_trend(self, conditions: [F64]) -> Bool {
 
 // The squared distance from the means, as a share of the total for all the readings.
 fn Fit.leverage(self, components: [Component], conditions: [F64]) -> F64 {
-  math.sum_of(components, component => @value_of(component, conditions).powi(2) / component.squares)
-}
-
-// A component's value at a point. If that's only conditions, the output is taken to be the mean.
-fn Fit.value_of(self, component: Component, point: [F64]) -> F64 {
-  component.value_at(point, @moments.means)
-}
-
-fn Component.value_at(self, point: [F64], means: [F64]) -> F64 {
-  var sum = 0.0
-  for i, x in point { sum += @weights[i] * (x - means[i]) }
-  sum
+  math.sum_of(
+    components,
+    component => @moments.value_of(component.weights, conditions).powi(2) / component.squares,
+  )
 }

@@ -52,6 +52,17 @@ pub fn Moments.join(edit self, later: Moments, opening: Period) {
   @latest = later.latest
 }
 
+// The output's place among the variables, which is after all the conditions.
+pub fn Moments.output(self) -> Int { @means.size - 1 }
+
+// A weighted sum of a point's distances from the means. If the point is only conditions, its output
+// is taken to be the mean.
+pub fn Moments.value_of(self, weights: [F64], point: [F64]) -> F64 {
+  var sum = 0.0
+  for i, x in point { sum += weights[i] * (x - @means[i]) }
+  sum
+}
+
 // The standard deviation of one variable among the points.
 pub fn Moments.standard_deviation(self, variable: Int) -> F64 {
   (@deviations.at(variable, variable) / F64(@count)).sqrt()

@@ -5,7 +5,8 @@
 
 import math
 import ./bin { Span }
-import ./fit { Estimate, OwnPart, own_part }
+import ./components { rounding_floor, split_conditions, unexplained_part }
+import ./fit { Estimate }
 import ./grid { Axis }
 import ./moments { Moments }
 
@@ -85,16 +86,15 @@ fn blur_of(
 ) -> Blur {
   noise = axes[condition].noise
   error_of_mean = noise / F64(moments.count).sqrt()
-  alone = own_part(moments, condition, [], conditions)
+  alone = own_part(moments, condition, conditions, _ => false)
     else return Blur { slope: 0.0, offset: 0.0, jitter: error_of_mean }
 
   // A slope is fitted to the part of its condition that the others don't explain, and all of the
   // noise is in that part. If there's none, the others are copies, and have the same noise.
-  all = List.filled_by(axes.size, i => i)
-  own = own_part(moments, condition, all.filter(i => i != condition), conditions) else alone
+  own = own_part(moments, condition, conditions, other => other != condition) else alone
   share = noise_share(own, noise)
   offset = share * own.distance
-  has_stayed = all.all(i => {
+  has_stayed = List.filled_by(axes.size, i => i).all(i => {
     has_one_set_point(moments, i, axes[i].noise)
       and not has_had_spell(moments, seen, i, axes[i].noise)
   })
@@ -109,6 +109,24 @@ fn blur_of(
   }
 
   Blur { slope, offset, jitter: share.sqrt() * error_of_mean }
+}
+
+// The part of one condition that some others don't explain. `spread` is its standard deviation
+// among the readings, `slope` is how the output follows it, and `distance` is how far a query is
+// from its mean.
+data OwnPart { spread: F64, slope: F64, distance: F64 }
+
+// It's none if that part never varied.
+fn own_part(moments: Moments, condition: Int, query: [F64], is_other: fn(Int) -> Bool) -> OwnPart? {
+  (others, _) = split_conditions(moments, is_other)
+  part = unexplained_part(moments, condition, others)
+  if part.squares <= rounding_floor(moments, condition) { return none }
+  residual = unexplained_part(moments, moments.output(), [part])
+  OwnPart {
+    spread: (part.squares / F64(moments.count)).sqrt(),
+    slope: -residual.weights[condition],
+    distance: moments.value_of(part.weights, query),
+  }
 }
 
 // How much of the part's variance is noise. Its slope is too flat by the same share.
