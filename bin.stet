@@ -4,6 +4,7 @@ import json { Json }
 import ./blend { is_blend }
 import ./fit { Estimate, Fit }
 import ./grid { Address, Axis, locate }
+import ./lasting { Weighting }
 import ./moments { Moments }
 import ./noise { Blur }
 import ./outline { Outline, takes_points_from }
@@ -211,7 +212,7 @@ pub fn Bin.estimate(self, conditions: [F64]) -> Estimate? {
 
   // The fit sees the errors that are brief, and the periods see those that last.
   estimate = fit.estimate(conditions)
-  lasting = fit.lasting_error(@periods, conditions)
+  lasting = Weighting.new(fit, conditions).lasting_error(@periods)
   Estimate { ..estimate, standard_error: max(estimate.standard_error, lasting) }
 }
 
@@ -222,7 +223,8 @@ pub fn Bin.blurs(self, axes: [Axis], conditions: [F64]) -> List<Blur> {
 
 // Returns how far each period of this length moved the estimate for these conditions.
 pub fn Bin.pulls(self, conditions: [F64], period_length: Int) -> Pulls {
-  Fit.new(@moments).pulls(@periods, period_length, conditions)
+  fit = Fit.new(@moments)
+  Weighting.new(fit, conditions).pulls(@periods, period_length)
 }
 
 // A bin that was saved before bins had outlines has no readings to draw one from. But its moments
