@@ -6,7 +6,7 @@ const seconds_per_day = 24.0 * 60.0 * 60.0
 const confidence = 0.95
 
 // A line that moves by no more than this share of the expected output could be rounding error.
-const negligible_share = 1e-9
+const output_rounding = 1e-9
 
 pub data Sample { time: Moment, amount: F64 }
 
@@ -17,13 +17,16 @@ pub data Rate { per_day: F64, standard_error: F64, critical_t: F64 }
 pub type Verdict = worsening | improving | unclear
 
 // Fits by least squares, to samples whose times strictly rise. It takes three to show any scatter.
-pub fn rate_of(samples: [Sample]) -> Rate? {
+//
+// An error that drifts with time doesn't show as scatter. The rate is the sum of the amounts, each
+// times a weight, and `drift_of` takes those weights and says how far off such a sum may be.
+pub fn rate_of(samples: [Sample], drift_of: fn([F64]) -> F64) -> Rate? {
   claim (result is none) == (samples.size < 3)
 
   if samples.size < 3 { return none }
 
   // Measuring from the first sample keeps the digits that differ, and a level line exactly level.
-  days = centered_days(samples)
+  days = centered(samples.map(sample => days_between(samples[0].time, sample.time)))
   amounts = centered(samples.map(sample => sample.amount - samples[0].amount))
   day_squares = math.dot(days, days)
   per_day = math.dot(days, amounts) / day_squares
@@ -31,23 +34,13 @@ pub fn rate_of(samples: [Sample]) -> Rate? {
   var misses = 0.0
   for i, amount in amounts { misses = misses.hypot(amount - per_day * days[i]) }
   freedom = samples.size - 2
-  standard_error = misses / (F64(freedom) * day_squares).sqrt()
-  Rate { per_day, standard_error, critical_t: critical_t(freedom) }
+  from_scatter = misses / (F64(freedom) * day_squares).sqrt()
+  from_drift = drift_of(days.map(day => day / day_squares))
+  Rate { per_day, standard_error: from_scatter.hypot(from_drift), critical_t: critical_t(freedom) }
 }
 
-// The rate is the sum of the samples' amounts, each times its weight.
-pub fn weights_in_rate(samples: [Sample]) -> List<F64> {
-  days = centered_days(samples)
-  day_squares = math.dot(days, days)
-  days.map(day => day / day_squares)
-}
-
-fn centered_days(samples: [Sample]) -> List<F64> {
-  centered(samples.map(sample => days_between(samples[0], sample)))
-}
-
-pub fn days_between(from: Sample, to: Sample) -> F64 {
-  (to.time - from.time).float_seconds() / seconds_per_day
+pub fn days_between(from: Moment, to: Moment) -> F64 {
+  (to - from).float_seconds() / seconds_per_day
 }
 
 fn centered(values: [F64]) -> List<F64> {
@@ -57,9 +50,13 @@ fn centered(values: [F64]) -> List<F64> {
 
 // Judges a rate that was measured over this many days, for a machine with this expected output. The
 // line has to move by more than `min_share` of that.
+//
+// By default only rounding is ruled out, since a caller who judges a rate alone knows best what
+// else could have moved it. `follow` passes its own share, because its shortfalls come from fitted
+// bins.
 pub fn Rate.verdict(self, days: F64, expected: F64, min_share: F64 = 0.0) -> Verdict {
   move = (@per_day * days).abs()
-  if not [min_share, negligible_share].all(share => move > share * expected.abs()) {
+  if not [min_share, output_rounding].all(share => move > share * expected.abs()) {
     return :unclear
   }
 

@@ -26,9 +26,18 @@ test "uneven times give the textbook slope and standard error, however large or 
   unit = each(1.0, 1e-200, 1e99)
   start = each(0, -6_000_000, 6_000_000)
   points = [(start, unit), (start + 1, 3.0 * unit), (start + 5, 5.0 * unit)]
-  rate = rate_of(samples_of(points)) else panic("there are three")
+  rate = rate_of(samples_of(points), _ => 0.0) else panic("there are three")
   expect (rate.per_day / unit).is_near(5.0 / 7.0, 1e-12)
   expect (rate.standard_error / unit).is_near((6.0 / 7.0 / 14.0).sqrt(), 1e-12)
+}
+
+// The amounts may be off by 0.5 a day, along a straight line.
+test "an error that drifts adds its own rate to the standard error" {
+  samples = samples_of([(0, 1.0), (1, 3.0), (5, 5.0)])
+  rate =
+    rate_of(samples, weights => math.dot(weights, [7.0, 7.5, 9.5])) else panic("there are three")
+  expect rate.per_day.is_near(5.0 / 7.0, 1e-12)
+  expect rate.standard_error.is_near((6.0 / 7.0 / 14.0).sqrt().hypot(0.5), 1e-12)
 }
 
 test "a rate has to be further from zero than t standard errors" {
@@ -47,7 +56,8 @@ test "shortfalls that only scatter get a verdict about one time in twenty" {
   var rng = random.new(1), verdicts = 0
   size = each(3, 4, 12)
   for _ in 0..2000 {
-    rate = rate_of(samples_of(List.filled_by(size, i => (i * i, rng.normal())))) else panic("none")
+    samples = samples_of(List.filled_by(size, i => (i * i, rng.normal())))
+    rate = rate_of(samples, _ => 0.0) else panic("none")
     if rate.verdict(1.0, 10.0) != :unclear { verdicts += 1 }
   }
 

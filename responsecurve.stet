@@ -77,7 +77,8 @@ pub type InvalidTrend = trend.InvalidTrend
 // Measures each later curve against the baseline over the same bins, and finds the rate of wear. A
 // curve is skipped if it would leave out more than `max_share_left_out` of the baseline's binned
 // readings. The verdict is unclear unless the line moves by more than `min_share_moved` of the
-// expected output's size.
+// expected output's size. That isn't 0 by default, since a bend in the response leaves a small
+// error that follows demand, which no standard error covers.
 pub fn follow(
   baseline: Curve,
   later: [TimedCurve],

@@ -8,7 +8,7 @@ import ./comparison { Comparison, Coverage, LeftOutBin, Shortfall, compare, shor
 import ./curve { Curve }
 import ./grid { Region }
 import ./noise { flattening_of_sum }
-import ./rate { Rate, Sample, Verdict, days_between, rate_of, weights_in_rate }
+import ./rate { Rate, Sample, Verdict, days_between, rate_of }
 
 pub data TimedCurve { time: Moment, curve: Curve }
 
@@ -132,7 +132,8 @@ pub fn follow(
     entry.share_left_out = share_outside(bins, later[i].curve)
   }
 
-  (rate, verdict) = judge(entries, bins, baseline, later, min_share_moved)
+  rate = rate_over(bins, entries, baseline, later)
+  verdict = if rate is some(found) { verdict_on(found, entries, min_share_moved) } else { :unclear }
   Trend { bins, baseline_share_left_out: share_outside(bins, baseline), entries, rate, verdict }
 }
 
@@ -149,37 +150,32 @@ fn share_outside(bins: [Region], curve: Curve) -> F64 {
   Coverage { tally: curve.tally, compared, left_out }.share_left_out()
 }
 
-fn judge(
-  entries: [TrendEntry],
-  bins: [Region],
-  baseline: Curve,
-  later: [TimedCurve],
-  min_share_moved: F64,
-) -> (Rate?, Verdict) {
-  claim (result.0 is none) == (entries.count(entry => entry.shortfall is not none) < 3)
-  claim result.1 == :unclear
-    or (result.0 is some(rate) and moves_by_over(min_share_moved, rate, entries))
+// Returns the rate of the entries that have a shortfall over these bins.
+fn rate_over(bins: [Region], entries: [TrendEntry], baseline: Curve, later: [TimedCurve]) -> Rate? {
+  claim (result is none) == (entries.count(entry => entry.shortfall is not none) < 3)
 
-  var samples = List<Sample>(), curves = List<read Curve>(), expected = 0.0
+  var samples = List<Sample>(), curves = List<read Curve>()
   for done, entry in entries {
     invariant samples.size == entries[..done].count(each => each.shortfall is not none)
-    invariant samples.first()?.time
-      == entries[..done].first_where(each => each.shortfall is not none)?.time
-    invariant if entries[..done].last_where(each => each.shortfall is not none) is some(last) {
-      samples.last()?.time == last.time and identical(last.shortfall?.expected, expected)
-    }
 
     shortfall = entry.shortfall else continue
     samples.push(Sample { time: entry.time, amount: shortfall.amount })
     curves.push(later[done].curve)
-    expected = shortfall.expected  // It's the baseline's, so it's the same every time.
   }
 
-  var rate = rate_of(samples) else return (none, :unclear)
-  from_noise = rate_from_noise(bins, baseline, curves, weights_in_rate(samples))
-  rate.standard_error = rate.standard_error.hypot(from_noise)
-  days = days_between(samples[0], samples[samples.size - 1])
-  (rate, rate.verdict(days, expected, min_share_moved))
+  rate_of(samples, weights => rate_from_noise(bins, baseline, curves, weights))
+}
+
+// Judges the entries' rate, over the time from their first shortfall to their last.
+fn verdict_on(rate: Rate, entries: [TrendEntry], min_share_moved: F64) -> Verdict {
+  claim result == :unclear or moves_by_over(min_share_moved, rate, entries)
+
+  first = entries.first_where(entry => entry.shortfall is not none) else panic("there's a rate")
+  last = entries.last_where(entry => entry.shortfall is not none) else panic("there's a rate")
+
+  // Every shortfall is on the baseline's terms, so they all have the same expected output.
+  expected = last.shortfall?.expected else panic("it was chosen for its shortfall")
+  rate.verdict(days_between(first.time, last.time), expected, min_share_moved)
 }
 
 // The rate that the sensors' noise could cause. It flattens each curve's slopes, so a shortfall's
