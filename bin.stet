@@ -6,12 +6,10 @@ import ./fit { Estimate, Fit }
 import ./grid { Address, Axis, locate }
 import ./lasting { Weighting }
 import ./moments { Moments }
-import ./noise { Blur }
+import ./noise { Blur, NoisyBin }
 import ./outline { Outline, takes_points_from }
 import ./periods { Breaks, Period, Periods, Pulls }
-
-// A range of one condition, including both ends.
-pub data Span { low: F64, high: F64 }
+import ./span { Span }
 
 // `seen` has the lowest and highest value of each condition among the readings. With several
 // conditions, `outline` says which combinations of those values they reached.
@@ -146,15 +144,6 @@ pub spec fn Bin.has_possible_averages(self) -> Bool {
   }
 }
 
-pub spec fn Span.is_hull_of(self, one: Span, other: Span) -> Bool {
-  identical(self, Span { low: min(one.low, other.low), high: max(one.high, other.high) })
-}
-
-spec fn Span.could_average(self, average: F64?) -> Bool {
-  rounding = 1e-9 * (@high - @low) + 1e-15 * max(@low.abs(), @high.abs())
-  average is some(value) and @low - rounding <= value <= @high + rounding
-}
-
 // Whether each condition lies between values that this bin has seen.
 pub spec fn Bin.spans(self, conditions: [F64]) -> Bool {
   conditions.size == @seen.size
@@ -187,11 +176,7 @@ pub fn Bin.surrounds(self, conditions: [F64]) -> Bool {
 
 // Whether a noisy condition has had only one set point here, and these conditions are away from it.
 pub fn Bin.is_off_set_point(self, axes: [Axis], conditions: [F64]) -> Bool {
-  for i, axis in axes {
-    if noise.is_off_set_point(@moments, @seen, i, axis.noise, conditions[i]) { return true }
-  }
-
-  false
+  NoisyBin { moments: @moments, seen: @seen, axes }.is_off_set_point(conditions)
 }
 
 // Returns the typical output, or none if that would mean going beyond the readings. It takes the
@@ -218,7 +203,7 @@ pub fn Bin.estimate(self, conditions: [F64]) -> Estimate? {
 
 // Returns what each sensor's noise does to the estimate for these conditions.
 pub fn Bin.blurs(self, axes: [Axis], conditions: [F64]) -> List<Blur> {
-  noise.blurs_at(@moments, @seen, axes, conditions)
+  NoisyBin { moments: @moments, seen: @seen, axes }.blurs_at(conditions)
 }
 
 // Returns how far each period of this length moved the estimate for these conditions.

@@ -1,10 +1,11 @@
 // Takes a stream of readings, and folds the steady ones into a curve.
 
-import ./bin { Bin, Span }
+import ./bin { Bin }
 import ./curve { Curve, Outcome, Tally, WrongConditionCount }
 import ./grid { Address, locate }
 import ./outline { Outline }
 import ./settings { InvalidSettings, Settings }
+import ./span { Span }
 import ./steadiness { Detector, Observation, has_settled, run_after }
 import ./timeline { Timeline }
 

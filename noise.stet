@@ -4,11 +4,11 @@
 // than it has, and its slopes come out too flat.
 
 import math
-import ./bin { Span }
 import ./components { rounding_floor, split_conditions, unexplained_part }
 import ./fit { Estimate }
 import ./grid { Axis }
 import ./moments { Moments }
+import ./span { Span }
 
 // A condition whose standard deviation is at most this many times its noise has had one set point.
 // The excess allows for rounding.
@@ -17,47 +17,67 @@ const max_set_point_spread = 2.0 + 1e-9
 // A move of up to this share of the noise is too small to tell from none.
 const max_unseen_move = 0.25
 
-// A spell of up to a fifth of the readings moves their average by at most half of the spread that
-// it adds. So unless their variance is over this many times the noise's, that move is too small to
-// see. Such a spell also lies this many standard deviations away, or more.
+// A spell shows as a variance of over this many times the noise's, and a reading that's over this
+// many standard deviations from the average.
+//
+// The rule is that the usual set point is answered after spells of up to 15% of the readings. The
+// test of variance would allow a fifth, since a spell of that size which fails it has moved the
+// average by at most `max_unseen_move`. But the test of distance can miss a spell that matters once
+// it's over 16%, since a longer one draws the average toward itself.
 const min_spell_variance = 1.25
 const min_spell_distance = 2.0
 
 // A slope that seems flattened by more than this is mostly chance, which correcting would magnify.
 const max_flattening = 0.75
 
-// Whether the condition's spread among the readings could be just its noise.
-fn has_one_set_point(moments: Moments, condition: Int, noise: F64) -> Bool {
-  moments.standard_deviation(condition) <= max_set_point_spread * noise
-}
+// What a bin has kept of its readings, and the axes that give their sensors' noise.
+pub data NoisyBin { moments: read Moments, seen: [Span], axes: [Axis] }
 
-// Whether a short spell elsewhere may have drawn the condition's average away from its set point.
-fn has_had_spell(moments: Moments, seen: [Span], condition: Int, noise: F64) -> Bool {
-  spread = moments.standard_deviation(condition)
-  mean = moments.means[condition]
-  furthest = max(seen[condition].high - mean, mean - seen[condition].low)
-  spread > min_spell_variance.sqrt() * noise and furthest > min_spell_distance * spread
-}
+// How a condition really moved in a bin, as far as its noise lets that be told. It may have stayed
+// at one set point, or had a short spell elsewhere that drew its average away from that.
+type Movement = stayed | had_spell | varied
 
-// Whether this value of a noisy condition is away from the only set point that the readings had.
-pub fn is_off_set_point(
-  moments: Moments,
-  seen: [Span],
-  condition: Int,
-  noise: F64,
-  value: F64,
-) -> Bool {
-  if not (noise > 0.0 and has_one_set_point(moments, condition, noise)) { return false }
+fn NoisyBin.movement_of(self, condition: Int) -> Movement {
+  noise = @axes[condition].noise
+  spread = @moments.standard_deviation(condition)
+  if spread > max_set_point_spread * noise { return :varied }
 
-  // A spell gives the fit some slope, and then it misses only the noise's share of a move. Limiting
-  // just that part always leaves room for the usual set point.
-  unseen_share = if has_had_spell(moments, seen, condition, noise) {
-    (noise / moments.standard_deviation(condition)).powi(2)
+  mean = @moments.means[condition]
+  furthest = max(@seen[condition].high - mean, mean - @seen[condition].low)
+  if spread > min_spell_variance.sqrt() * noise and furthest > min_spell_distance * spread {
+    :had_spell
   } else {
-    1.0
+    :stayed
+  }
+}
+
+// Whether every condition stayed at one set point.
+fn NoisyBin.has_stayed(self) -> Bool {
+  for condition in 0..@axes.size {
+    if @movement_of(condition) != :stayed { return false }
   }
 
-  unseen_share * (value - moments.means[condition]).abs() > max_unseen_move * noise
+  true
+}
+
+// Whether a noisy condition has had only one set point, and these conditions are away from it.
+pub fn NoisyBin.is_off_set_point(self, conditions: [F64]) -> Bool {
+  for i, axis in @axes {
+    if axis.noise == 0.0 { continue }
+
+    // A spell gives the fit some slope, and then it misses only the noise's share of a move.
+    // Limiting just that part leaves room for the usual set point.
+    unseen_share = match @movement_of(i) {
+      :stayed => 1.0
+      :had_spell => (axis.noise / @moments.standard_deviation(i)).powi(2)
+      :varied => continue
+    }
+
+    move = (conditions[i] - @moments.means[i]).abs()
+    if unseen_share * move > max_unseen_move * axis.noise { return true }
+  }
+
+  false
 }
 
 // What one sensor's noise does to a bin's estimate, at some conditions.
@@ -68,38 +88,27 @@ pub fn is_off_set_point(
 pub data Blur { slope: F64, offset: F64, jitter: F64 }
 
 // Returns a blur for each axis that has noise.
-pub fn blurs_at(moments: Moments, seen: [Span], axes: [Axis], conditions: [F64]) -> List<Blur> {
+pub fn NoisyBin.blurs_at(self, conditions: [F64]) -> List<Blur> {
   var blurs = List<Blur>()
-  for i, axis in axes {
-    if axis.noise > 0.0 { blurs.push(blur_of(moments, seen, axes, i, conditions)) }
+  for i, axis in @axes {
+    if axis.noise > 0.0 { blurs.push(@blur_of(i, conditions)) }
   }
 
   blurs
 }
 
-fn blur_of(
-  moments: Moments,
-  seen: [Span],
-  axes: [Axis],
-  condition: Int,
-  conditions: [F64],
-) -> Blur {
-  noise = axes[condition].noise
-  error_of_mean = noise / F64(moments.count).sqrt()
-  alone = own_part(moments, condition, conditions, _ => false)
+fn NoisyBin.blur_of(self, condition: Int, conditions: [F64]) -> Blur {
+  noise = @axes[condition].noise
+  error_of_mean = noise / F64(@moments.count).sqrt()
+  alone = own_part(@moments, condition, conditions, _ => false)
     else return Blur { slope: 0.0, offset: 0.0, jitter: error_of_mean }
 
   // A slope is fitted to the part of its condition that the others don't explain, and all of the
   // noise is in that part. If there's none, the others are copies, and have the same noise.
-  own = own_part(moments, condition, conditions, other => other != condition) else alone
+  own = own_part(@moments, condition, conditions, other => other != condition) else alone
   share = noise_share(own, noise)
   offset = share * own.distance
-  has_stayed = List.filled_by(axes.size, i => i).all(i => {
-    has_one_set_point(moments, i, axes[i].noise)
-      and not has_had_spell(moments, seen, i, axes[i].noise)
-  })
-
-  slope = if has_stayed {
+  slope = if @has_stayed() {
     0.0  // The machine never moved, so its slopes are only chance.
   } else if offset.abs() <= max_unseen_move * noise {
     unflattened_slope(own, noise)
