@@ -71,13 +71,6 @@ pub fn compare(baseline: Curve, later: Curve, mix: Mix) -> Comparison fails Diff
     every entry in result.compared { is_supported(entry, baseline) and is_supported(entry, later) }
   }
 
-  claim if succeeds {
-    every entry in result.compared {
-      baseline.bins.get(entry.region.address)?.surrounds(entry.conditions) == true
-        and later.bins.get(entry.region.address)?.surrounds(entry.conditions) == true
-    }
-  }
-
   // Each bin is compared under the chosen mix, or is left out for a reason that fits its counts.
   claim if succeeds {
     every entry in result.compared { is_measured(entry, baseline, later, mix) }
@@ -101,11 +94,6 @@ pub fn compare(baseline: Curve, later: Curve, mix: Mix) -> Comparison fails Diff
   for done, address in addresses {
     invariant every entry in compared {
       is_supported(entry, baseline) and is_supported(entry, later)
-    }
-
-    invariant every entry in compared {
-      baseline.bins.get(entry.region.address)?.surrounds(entry.conditions) == true
-        and later.bins.get(entry.region.address)?.surrounds(entry.conditions) == true
     }
 
     invariant every entry in compared { is_measured(entry, baseline, later, mix) }
@@ -132,8 +120,8 @@ pub fn compare(baseline: Curve, later: Curve, mix: Mix) -> Comparison fails Diff
   proof covers_every_reading(addresses, later)
   Comparison {
     shortfall: overall_shortfall(compared, errors, baseline, later),
-    baseline: coverage_of(baseline, compared),
-    later: coverage_of(later, compared),
+    baseline: coverage_of(baseline, compared, bin => bin.region),
+    later: coverage_of(later, compared, bin => bin.region),
     compared,
     left_out,
   }
@@ -268,17 +256,20 @@ fn pulls_on(curve: Curve, bins: [ComparedBin], total_weight: F64) -> Pulls {
   pulls
 }
 
-fn coverage_of(curve: Curve, bins: [ComparedBin]) -> Coverage {
-  compared = bins.sum(bin => curve.readings_in(bin.region.address))
+// Counts the curve's readings inside these bins and outside them.
+pub fn coverage_of<T>(curve: Curve, bins: [T], region_of: fn(T) -> read Region) -> Coverage {
+  compared = bins.sum(bin => curve.readings_in(region_of(bin).address))
   Coverage { tally: curve.tally, compared, left_out: curve.tally.binned - compared }
 }
 
 // The rest is only for the claims, and is never compiled.
 
+// The bin has enough readings, and has observed the conditions, each alone and in combination.
 spec fn is_supported(entry: ComparedBin, curve: Curve) -> Bool {
   curve.bins.get(entry.region.address) is some(bin)
     and bin.count() >= curve.settings.min_readings
     and bin.spans(entry.conditions)
+    and bin.surrounds(entry.conditions)
 }
 
 // The weight and the conditions are the chosen curve's, and a positive amount means worse.

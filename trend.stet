@@ -4,7 +4,7 @@
 // look like a change in wear.
 
 import math
-import ./comparison { Comparison, Coverage, LeftOutBin, Shortfall, compare, shortfall_over }
+import ./comparison { Comparison, LeftOutBin, Shortfall, compare, coverage_of, shortfall_over }
 import ./curve { Curve }
 import ./grid { Region }
 import ./noise { flattening_of_sum }
@@ -145,9 +145,7 @@ fn also_compared(shared: List<Region>?, comparison: Comparison) -> List<Region> 
 }
 
 fn share_outside(bins: [Region], curve: Curve) -> F64 {
-  compared = bins.sum(region => curve.readings_in(region.address))
-  left_out = curve.tally.binned - compared
-  Coverage { tally: curve.tally, compared, left_out }.share_left_out()
+  coverage_of(curve, bins, region => region).share_left_out()
 }
 
 // Returns the rate of the entries that have a shortfall over these bins.
