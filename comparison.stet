@@ -89,37 +89,36 @@ pub fn compare(baseline: Curve, later: Curve, mix: Mix) -> Comparison fails Diff
 
   if not baseline.settings.matches(later.settings) { fail DifferentSettings {} }
 
-  var compared = List<ComparedBin>(), errors = List<Errors>(), left_out = List<LeftOutBin>()
+  var measured = List<Measurement>(), left_out = List<LeftOutBin>()
   addresses = addresses_in_either(baseline, later)
   for done, address in addresses {
-    invariant every entry in compared {
-      is_supported(entry, baseline) and is_supported(entry, later)
+    invariant every each in measured {
+      is_supported(each.bin, baseline) and is_supported(each.bin, later)
     }
 
-    invariant every entry in compared { is_measured(entry, baseline, later, mix) }
+    invariant every each in measured { is_measured(each.bin, baseline, later, mix) }
     invariant every entry in left_out {
       is_justified(entry.reason, entry.region.address, baseline, later)
     }
 
-    invariant readings_compared(compared, baseline) + readings_left_out(left_out, baseline)
+    invariant readings_measured(measured, baseline) + readings_left_out(left_out, baseline)
       == addresses[..done].sum(each => baseline.readings_in(each))
-    invariant readings_compared(compared, later) + readings_left_out(left_out, later)
+    invariant readings_measured(measured, later) + readings_left_out(left_out, later)
       == addresses[..done].sum(each => later.readings_in(each))
 
     match compare_bin(baseline, later, address, mix) {
-      :compared(entry, its_errors) => {
-        compared.push(entry)
-        errors.push(its_errors)
-      }
+      :measured(measurement) => measured.push(measurement)
       :left_out(reason) =>
         left_out.push(LeftOutBin { region: region_at(baseline.settings.axes, address), reason })
     }
   }
 
+  shortfall = overall_shortfall(measured, baseline, later)
+  compared = without_errors(measured)
   proof covers_every_reading(addresses, baseline)
   proof covers_every_reading(addresses, later)
   Comparison {
-    shortfall: overall_shortfall(compared, errors, baseline, later),
+    shortfall,
     baseline: coverage_of(baseline, compared, bin => bin.region),
     later: coverage_of(later, compared, bin => bin.region),
     compared,
@@ -132,19 +131,18 @@ pub fn compare(baseline: Curve, later: Curve, mix: Mix) -> Comparison fails Diff
 pub fn shortfall_over(regions: [Region], baseline: Curve, later: Curve) -> Shortfall? {
   claim (result is none) == regions.is_empty()
   claim last overall_shortfall returned mean and identical(result, mean)
-  claim before overall_shortfall(bins, _, _, _) {
-    are_on_baseline_terms(bins, regions, baseline, later)
+  claim before overall_shortfall(measured, _, _) {
+    are_on_baseline_terms(measured, regions, baseline, later)
   }
 
-  var compared = List<ComparedBin>(), errors = List<Errors>()
+  var measured = List<Measurement>()
   for region in regions {
-    :compared(entry, its_errors) = compare_bin(baseline, later, region.address, :baseline)
+    :measured(measurement) = compare_bin(baseline, later, region.address, :baseline)
       else panic("the bin has been compared before")
-    compared.push(entry)
-    errors.push(its_errors)
+    measured.push(measurement)
   }
 
-  overall_shortfall(compared, errors, baseline, later)
+  overall_shortfall(measured, baseline, later)
 }
 
 fn addresses_in_either(baseline: Curve, later: Curve) -> List<Address> {
@@ -156,18 +154,34 @@ fn addresses_in_either(baseline: Curve, later: Curve) -> List<Address> {
   Set.of(baseline.bins.keys() + later.bins.keys()).keys().sorted()
 }
 
-type Verdict = compared(ComparedBin, Errors) | left_out(Exclusion)
+// A compared bin, and the parts of its standard error, which add up over bins in different ways.
+data Measurement { bin: ComparedBin, errors: Errors }
 
-fn compare_bin(baseline: Curve, later: Curve, address: Address, mix: Mix) -> Verdict {
-  claim if result is :compared(entry, _) {
+// This moves the bins, where `map` would copy each one's lists.
+fn without_errors(take measured: List<Measurement>) -> List<ComparedBin> {
+  claim identical(result, (old measured).map(each => each.bin))
+
+  var bins = List<ComparedBin>()
+  bins.reserve(measured.size)
+  for each in take measured { bins.push(each.bin) }
+  bins
+}
+
+type BinOutcome = measured(Measurement) | left_out(Exclusion)
+
+fn compare_bin(baseline: Curve, later: Curve, address: Address, mix: Mix) -> BinOutcome {
+  claim if result is :measured(Measurement { bin: entry, .. }) {
     entry.region.address == address and is_supported(entry, baseline) and is_supported(entry, later)
   }
 
-  claim if result is :compared(entry, _) { is_measured(entry, baseline, later, mix) }
+  claim if result is :measured(Measurement { bin: entry, .. }) {
+    is_measured(entry, baseline, later, mix)
+  }
+
   claim if result is :left_out(reason) { is_justified(reason, address, baseline, later) }
 
   // Each output is its own curve's estimate, under the conditions that are reported.
-  claim if result is :compared(entry, _) {
+  claim if result is :measured(Measurement { bin: entry, .. }) {
     baseline.bins.get(address)?.estimate(entry.conditions) is some(expected)
       and later.bins.get(address)?.estimate(entry.conditions) is some(actual)
       and identical(entry.shortfall.expected, expected.output)
@@ -175,7 +189,7 @@ fn compare_bin(baseline: Curve, later: Curve, address: Address, mix: Mix) -> Ver
   }
 
   // The curve whose mix isn't used has to have been at that set point, if it has had only one.
-  claim if result is :compared(entry, _) {
+  claim if result is :measured(Measurement { bin: entry, .. }) {
     (if mix == :later { baseline } else { later }).bins.get(address) is some(bin)
       and not bin.is_off_set_point(baseline.settings.axes, entry.conditions)
   }
@@ -195,7 +209,7 @@ fn compare_bin(baseline: Curve, later: Curve, address: Address, mix: Mix) -> Ver
   actual = after.estimate(conditions) else return :left_out(:different_conditions)
   var errors = Errors { random: expected.standard_error.hypot(actual.standard_error) }
   errors.add_blurs(before.blurs(axes, conditions), after.blurs(axes, conditions))
-  entry = ComparedBin {
+  bin = ComparedBin {
     region: region_at(axes, address),
     conditions,
     weight: chosen.count(),
@@ -204,7 +218,7 @@ fn compare_bin(baseline: Curve, later: Curve, address: Address, mix: Mix) -> Ver
     ),
   }
 
-  :compared(entry, errors)
+  :measured(Measurement { bin, errors })
 }
 
 fn shortfall_between(expected: F64, actual: F64, errors: Errors, better: Direction) -> Shortfall {
@@ -216,39 +230,34 @@ fn shortfall_between(expected: F64, actual: F64, errors: Errors, better: Directi
   Shortfall { expected, actual, amount, standard_error: errors.standard_error() }
 }
 
-// The weighted mean of the bins, each of which has its entry in `errors`.
-fn overall_shortfall(
-  bins: [ComparedBin],
-  errors: [Errors],
-  baseline: Curve,
-  later: Curve,
-) -> Shortfall? {
-  if bins.is_empty() { return none }
-  total = math.sum_of(bins, bin => F64(bin.weight))
+// The weighted mean of the bins.
+fn overall_shortfall(measured: [Measurement], baseline: Curve, later: Curve) -> Shortfall? {
+  if measured.is_empty() { return none }
+  total = math.sum_of(measured, each => F64(each.bin.weight))
   var sum = Shortfall { expected: 0.0, actual: 0.0, amount: 0.0, standard_error: 0.0 }
   var overall = Errors {}
-  for i, bin in bins {
+  for Measurement { bin, errors } in measured {
     share = F64(bin.weight) / total
     sum.expected += share * bin.shortfall.expected
     sum.actual += share * bin.shortfall.actual
     sum.amount += share * bin.shortfall.amount
-    overall.random = overall.random.hypot(share * errors[i].random)
-    overall.flattening += share * errors[i].flattening
+    overall.random = overall.random.hypot(share * errors.random)
+    overall.flattening += share * errors.flattening
   }
 
   // That takes the bins to err independently, but those that are visited in turn may err together.
-  shared = pulls_on(baseline, bins, total)
+  shared = pulls_on(baseline, measured, total)
     .standard_error()
-    .hypot(pulls_on(later, bins, total).standard_error())
+    .hypot(pulls_on(later, measured, total).standard_error())
   overall.random = max(overall.random, shared)
   Shortfall { ..sum, standard_error: overall.standard_error() }
 }
 
 // How far each of a curve's periods moved its output, over all of these bins.
-fn pulls_on(curve: Curve, bins: [ComparedBin], total_weight: F64) -> Pulls {
+fn pulls_on(curve: Curve, measured: [Measurement], total_weight: F64) -> Pulls {
   length = period_length(curve.tally.binned)
   var pulls = Pulls {}
-  for entry in bins {
+  for Measurement { bin: entry, .. } in measured {
     bin = curve.compared_bin(entry.region.address)
     pulls.add(bin.pulls(entry.conditions, length), F64(entry.weight) / total_weight)
   }
@@ -291,16 +300,16 @@ spec fn is_measured(entry: ComparedBin, baseline: Curve, later: Curve, mix: Mix)
 
 // There's one entry for each region, whose conditions and weight depend on the baseline alone.
 spec fn are_on_baseline_terms(
-  bins: [ComparedBin],
+  measured: [Measurement],
   regions: [Region],
   baseline: Curve,
   later: Curve,
 ) -> Bool {
-  bins.size == regions.size and every i, entry in bins {
-    entry.region.address == regions[i].address
-      and is_measured(entry, baseline, later, :baseline)
-      and is_supported(entry, baseline)
-      and is_supported(entry, later)
+  measured.size == regions.size and every i, each in measured {
+    each.bin.region.address == regions[i].address
+      and is_measured(each.bin, baseline, later, :baseline)
+      and is_supported(each.bin, baseline)
+      and is_supported(each.bin, later)
   }
 }
 
@@ -325,6 +334,10 @@ spec fn accounts_for(comparison: Comparison, coverage: Coverage, curve: Curve) -
 
 spec fn readings_compared(bins: [ComparedBin], curve: Curve) -> Int {
   bins.sum(bin => curve.readings_in(bin.region.address))
+}
+
+spec fn readings_measured(measured: [Measurement], curve: Curve) -> Int {
+  measured.sum(each => curve.readings_in(each.bin.region.address))
 }
 
 spec fn readings_left_out(bins: [LeftOutBin], curve: Curve) -> Int {
