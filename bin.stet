@@ -1,5 +1,7 @@
 // What's kept of the steady readings in one bin. Its size has a limit, whatever their number.
 
+part older_saves
+
 import json { Json }
 import ./blend { is_blend }
 import ./fit { Estimate, Fit }
@@ -75,22 +77,6 @@ pub fn Bin.delayed(self, offset: Size, breaks: Breaks) -> Bin {
   Bin { ..self, periods }
 }
 
-// A bin that was saved before bins had periods has readings that are in none. This gives those one
-// of their own, since otherwise a join wouldn't see how they differ from another curve's.
-pub fn Bin.all_periods(self) -> List<Period> {
-  count = @count() - @periods.list.sum(period => period.count)
-  if count == 0 { return @periods.list }
-  var means = @moments.means
-  for period in @periods.list {
-    weight = F64(period.count) / F64(count)
-    for i, edit mean in means { mean += (@moments.means[i] - period.means[i]) * weight }
-  }
-
-  // If they're few among many, rounding could put their average outside what the bin has seen.
-  for i, span in @seen { means[i] = means[i].clamp(span.low, span.high) }
-  [Period { first: 0, count, means }] + @periods.list
-}
-
 // Takes in the readings of a bin that has been delayed to follow this one's.
 pub fn Bin.join(edit self, later: Bin) {
   require later.seen.size == @seen.size
@@ -113,17 +99,6 @@ pub fn Bin.join(edit self, later: Bin) {
   for i, edit span in @seen {
     span = Span { low: min(span.low, later.seen[i].low), high: max(span.high, later.seen[i].high) }
   }
-}
-
-// A bin's average conditions count as observed, and in an old save they may be all that does. A
-// join moves the average, so this returns it for the outline, unless that covers it anyway. Then it
-// would only take up room, and after many joins would crowd out the set points.
-fn Bin.unkept_mean(self) -> List<F64> {
-  claim result.is_empty() or @has_mean(result)
-
-  mean = @mean_conditions()
-  is_covered = @outline.points.size / @seen.size >= @count() or @outline.encloses(mean)
-  if not is_covered and @is_within_spans(mean) { mean } else { [] }
 }
 
 pub fn Bin.count(self) -> Int { @moments.count }
@@ -210,25 +185,6 @@ pub fn Bin.blurs(self, axes: [Axis], conditions: [F64]) -> List<Blur> {
 pub fn Bin.pulls(self, conditions: [F64], period_length: Int) -> Pulls {
   fit = Fit.new(@moments)
   Weighting.new(fit, conditions).pulls(@periods, period_length)
-}
-
-// A bin that was saved before bins had outlines has no readings to draw one from. But its moments
-// give some weighted averages of those readings, which are sure to lie among them.
-pub fn Bin.supply_outline(edit self) {
-  claim @count() == (old self).count()
-  claim if (old self).has_possible_averages() { @has_possible_averages() }
-
-  if @seen.size < 2 or not @outline.points.is_empty() { return }
-
-  // If a condition varied only in its last digits, rounding could put an average outside.
-  if @seen.any(span => 0.0 < span.high - span.low <= 1e-6 * span.low.abs()) { return }
-  for axis, span in @seen {
-    for end in [span.low, span.high] {
-      if @moments.mean_away_from(axis, end) is some(mean) {
-        @outline.add(List.filled_by(@seen.size, i => mean[i].clamp(@seen[i].low, @seen[i].high)))
-      }
-    }
-  }
 }
 
 // Whether a saved bin is complete, and has only seen conditions that belong at its address.
