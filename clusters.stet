@@ -6,6 +6,9 @@ const max_clusters = 16
 // Points that are this close on every axis are at the same set point.
 const radius = 0.125
 
+// To see how much of an axis's range the points fill, it's cut into this many equal slices.
+const slices = 32
+
 // Returns the positions of each cluster's points. If they aren't near a few set points, they're all
 // in one.
 pub fn find_clusters(columns: [List<F64>]) -> List<List<Int>> {
@@ -38,9 +41,9 @@ pub fn find_clusters(columns: [List<F64>]) -> List<List<Int>> {
 // Whether the values leave most of their range empty. An axis that only wobbles fills it, and would
 // otherwise split every set point.
 fn is_stepped(column: [F64]) -> Bool {
-  var is_filled = [false; 33]
+  var is_filled = [false; slices + 1]  // The extra one is for the highest value, which is just 1.
   for x in column {
-    is_filled[(32.0 * x).to_int(0, 32) else panic("the column is scaled")] = true
+    is_filled[(F64(slices) * x).to_int(0, slices) else panic("the column is scaled")] = true
   }
 
   2 * is_filled.count(each => each) < is_filled.size

@@ -6,7 +6,7 @@ import json { Json }
 pub const max_magnitude = 1e100
 
 // Edges that differ by less than this share of a bin's width differ only by rounding.
-const negligible_share = 1e-6
+const edge_rounding = 1e-6
 
 // One operating condition, such as flow or wind speed. A bin includes its lower edge, and the last
 // one includes its upper edge too. The tolerance is how far the condition may wander, from lowest
@@ -71,7 +71,7 @@ pub fn Axis.even(
 // Returns the decimal that a person would write, if only rounding parts the value from it. The
 // value was worked out from numbers as large as `magnitude`, for a bin of this width.
 fn as_written(value: F64, magnitude: F64, width: F64) -> F64 {
-  error = min(1e-15 * magnitude, negligible_share / 2.0 * width)
+  error = min(1e-15 * magnitude, edge_rounding / 2.0 * width)
   decimal = round_to_14_digits(value, magnitude) else value
   if decimal.is_near(value, error) { decimal } else { value }
 }
@@ -107,7 +107,7 @@ internal fn Axis.matches(self, other: Axis) -> Bool {
   if @name != other.name or @tolerance != other.tolerance or @noise != other.noise { return false }
   if @edges.size != other.edges.size { return false }
   for i in 1..@edges.size {
-    error = negligible_share * (@edges[i] - @edges[i - 1])
+    error = edge_rounding * (@edges[i] - @edges[i - 1])
     if not @edges[i - 1].is_near(other.edges[i - 1], error) { return false }
     if not @edges[i].is_near(other.edges[i], error) { return false }
   }

@@ -16,7 +16,7 @@ const shared_corners_per_axis = 32
 const room_per_axis = 48
 
 // A smaller share of an axis's range could be rounding error.
-const negligible_share = 1e-9
+const range_rounding = 1e-9
 
 // The points are laid end to end, so that adding one seldom allocates.
 pub type Outline { pub readonly points: List<F64> = [] }
@@ -166,7 +166,7 @@ fn trace_polygon(xs: [F64], ys: [F64]) -> List<Int> {
   var sides = Deque.of([(left, bottom), (bottom, right), (right, top), (top, left)])
   while corners.size < 2 * corners_per_axis and sides.pop_front() is some((from, to)) {
     (across, up) = (xs[to] - xs[from], ys[to] - ys[from])
-    var furthest = from, distance = negligible_share * (across.abs() + up.abs())
+    var furthest = from, distance = range_rounding * (across.abs() + up.abs())
     for at, x in xs {
       beyond = (x - xs[from]) * up - (ys[at] - ys[from]) * across
       if beyond > distance { (furthest, distance) = (at, beyond) }
@@ -238,7 +238,7 @@ fn decorrelate(columns: [List<F64>]) -> List<List<F64>> {
     }
 
     length = math.dot(rest, rest).sqrt()
-    if length > negligible_share { components.push(rest.map(x => x / length)) }
+    if length > range_rounding { components.push(rest.map(x => x / length)) }
   }
 
   components
