@@ -58,6 +58,8 @@ pub fn Moments.output(self) -> Int { @means.size - 1 }
 // A weighted sum of a point's distances from the means. If the point is only conditions, its output
 // is taken to be the mean.
 pub fn Moments.value_of(self, weights: [F64], point: [F64]) -> F64 {
+  require point.size <= weights.size, point.size <= @means.size
+
   var sum = 0.0
   for i, x in point { sum += weights[i] * (x - @means[i]) }
   sum
