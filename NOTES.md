@@ -16,43 +16,43 @@ None.
 10. Every shortfall in a trend is measured over the same bins, at the same conditions, with the same weights.
 
 ## Other rules
-- The user says whether a higher or a lower output is better, and a positive shortfall always means worse.
-- "The same mix" is the later curve's by default, which says what was really lost. The baseline's can be chosen, and a trend always uses it.
-- Conditions are observed more finely than a bin. A bin from 40 to 50 that has only seen 41 to 43 says nothing about 49. With several conditions, the combination has to be a weighted average of the bin's readings, and within about four standard deviations of their trend.
-- Within one bin, a gap between readings isn't beyond them. Readings at 41 and 49 answer for 45. Likewise readings along (0 to 9.8, 0) and (0, 0 to 9.8) answer for (4, 4), but not for (5, 5) or (9, 9).
-- A rare way of running that's off the trend is refused, even with 100 readings at that very combination, if 4,900 others in the bin lie along a line.
-- A curve with several conditions that was saved before bins had outlines is read, but only answers in the middle of each bin, where its statistics show that it's among the readings.
-- A bin includes its lower edge. The last bin of an axis includes its upper edge too. `Axis.even` gives the decimals that a person would write, such as 0.7 and not 0.7000000000000001.
-- A reading that's both out of range and unsteady is counted as out of range.
-- A reading with a NaN, an infinity or an output outside its range is out of range, and starts the wait again. A finite condition that's off the grid doesn't, unless it moved by more than its tolerance.
-- A reading that's older than the one before starts the wait again. So does the first one after it that reaches the time that was stepped back from. Until then the clock is taken to have been reset, so a long enough stretch of late readings is judged by itself.
-- Readings with the same time are separate readings, so a log that's fed in twice counts twice toward `min_readings`.
+These are the ones that neither SPEC.md nor README.md gives.
+
+**Learning**
+- A bin includes its lower edge, and the last bin of an axis includes its upper edge too.
+- Even edges and centers are the decimals that a person would write, such as 0.7 and 0.15. A center is halfway between its edges, or is the lower one if there's no number between them.
+- Edges and outputs lie from -1e100 to 1e100, so that their squares can be added up. A noise is finite and isn't negative. `min_readings` is at least 2 more than the number of axes, so that a bin's scatter can be measured.
+- A finite condition that's off the grid doesn't start the wait again, unless it moved by more than its tolerance.
+- After a step back in time, the first reading that reaches the time that was stepped back from starts the wait once more. Until then the clock is taken to have been reset, so a long enough stretch of late readings is judged by itself.
+- A reading that's given twice counts twice toward `min_readings`, whether a log is fed in twice or a curve is joined twice.
 - A value may pass its tolerance by 1e-15 of its size, so that a move from 40.1 to 40.2 is within 0.1. That doesn't cover the rounding of readings that were once 32-bit floats.
 - A value is taken to hold until the next reading, so a jump is a transient even if readings are further apart than the settle time.
-- Edges and outputs lie from -1e100 to 1e100, so that their squares can be added up. `min_readings` is at least 2 more than the number of axes, so that a bin's scatter can be measured.
+
+**What counts as observed**
 - Nothing is interpolated between bins, even across the sliver between the last reading of one and the first of the next.
-- A combination may lie outside the readings by a millionth of each condition's observed range, so that rounding doesn't refuse readings that lie along a line.
-- A bin's outline is thinned whenever it passes 48 readings for each axis, to at most 16 for each, or 32 if they gather at several set points. So a learner can stop answering at a bin's rim where it answered before. But a bin that has run at no more than 16 different combinations answers at each, learned whole or joined, unless that one is off the trend or the stated noise rules it out. A few set points that wobble slightly are answered too, within README.md's limits. A bin's own average conditions always count as observed.
+- A combination may lie outside the readings by a millionth of each condition's observed range, for rounding. A bin's own average conditions always count as observed.
+- A combination that's over about four standard deviations from the readings' trend is refused, even with 100 readings at that very combination, if 4,900 others in the bin lie along a line.
+- A bin's outline is thinned whenever it passes 48 readings for each axis, to at most 16 for each, or 32 if they gather at several set points. So a learner can stop answering at a bin's rim where it answered before. But a bin that has run at no more than 16 different combinations keeps them all, learned whole or joined.
+- A thin bin is `too_few_readings`, in a row too, whether or not it has observed the conditions.
 - A condition whose standard deviation in a bin is at most 1e-15 of its size has only varied by rounding, and no slope is fitted to it.
-- An axis's noise is 0 unless it's stated, as it is in a curve that was saved before axes had one. One that's negative or isn't finite makes the axis invalid.
-- If a noisy condition's standard deviation among a bin's readings is at most twice its noise, the bin has seen one set point. It then answers only within a quarter of the noise of its average for that condition. Elsewhere it's `not_observed`, or `different_conditions` in a comparison. That standard deviation divides by the number of readings, and may be over by 1e-9 of the noise, for rounding.
-- Such a bin has had a spell elsewhere if that condition's variance is over 1.25 times the noise's, and some reading is over two standard deviations from the average. The quarter of the noise is then multiplied by that ratio of variances, which is at most 4. That reaches the usual set point if the spells were up to 15% of the readings. The spell's own set point is still refused.
-- Noise widens standard errors by the error that a flattened slope could make. Those errors are added up over conditions and bins as if they all went the same way. A shortfall's also allows for the noise in each side's average conditions.
-- A bin that stayed at one set point in every condition, with no spell elsewhere, shows no slope. So its estimates' standard errors don't widen, and nor does a shortfall's between two such bins.
-- A mix weights each bin by its number of readings, and not by time. A bin is compared at its average conditions in that mix, and is left out if the other curve hasn't observed those.
+
+**Noise and standard errors**
+- The standard deviation that marks one set point divides by the number of readings, and may be over twice the noise by 1e-9 of it, for rounding.
+- Such a bin has had a spell if that condition's variance is over 1.25 times the noise's, and some reading is over two standard deviations from the average. The quarter of the noise is then multiplied by that ratio of variances, which is at most 4. The spell's own set point is still refused.
+- The errors of flattened slopes are added up over conditions and bins as if they all went the same way, in an estimate, a shortfall or a rate. A shortfall also allows for the noise in each side's average conditions. In a rate, a flattening that's the same in every shortfall adds nothing, and noise never changes the rate itself.
+- A bin that stayed at one set point in every condition, with no spell, shows no slope. So its estimates' standard errors don't widen, and nor does a shortfall's between two such bins.
 - A standard error is the larger of two: one from the scatter of neighboring readings, and one from the differences between periods. So with only fresh noise, it's about a tenth too large.
-- A period's errors count by how far they move the output at the conditions that are asked about, so a rarer set point is only as certain as its own visits make it. If a period is nearly alone in some part of a bin, its error there can't be seen. It's taken to be like the bin's other lasting errors, and adds at most the scatter of single readings.
+- If a period is nearly alone in some part of a bin, the error that's assumed for it is at most the scatter of single readings. In a period that was saved with only its averages, every reading is taken to be at those.
+
+**Comparing, joining and saving**
+- Two curves' edges may differ by a millionth of the width of the baseline's bin, and still be compared.
+- A bin that's left out is called thin on just the sides that have too few readings.
 - If no bin can be compared, there's no shortfall, and the share left out is 1, even for a curve with no readings.
-- A saved curve is refused if its counts, shape or ranges don't agree, or if a bin's average for a condition, overall or in a period, is outside the range that the bin has seen. For rounding, it may be outside by 1e-9 of that range plus 1e-15 of its size. A save has no checksum, so any other changed digit in a statistic isn't noticed.
-- A resumed learner waits for the machine to settle, as a new one does.
-- Curves are joined only if their settings are exactly equal, edges included, since a reading on an edge could belong to either bin. Joining also fails for an empty list, or if a count would pass 2^56, which is the most that a curve holds.
-- A joined curve answers as one learner that had binned all the readings would, but for rounding, its standard errors and a busy bin's rim. Thin bins are kept, a curve that's given twice counts twice, and a gap between two curves' readings in one bin is answered for.
-- A joined curve's standard errors cover lasting errors about as well as that learner's, including differences between the curves. Readings that were saved without periods count as one period. In a period that was saved with only its averages, every reading is taken to be at those.
-- A trend skips a curve if nothing is compared, or if the share of the baseline's binned readings left out is over the limit. A share that equals the limit isn't over it.
-- A trend's bins are those compared for every curve that isn't skipped, and there are none if all are skipped. The limit applies to each curve alone, so the trend can leave out more than that.
-- A skipped curve has no shortfall, and its share left out is 1. With no bins, that goes for every curve, and the baseline's share is 1 too.
-- A rate needs three shortfalls, and weights them equally. The verdict is `unclear` unless the rate is further from zero than Student's t (two-sided, 95%) times its standard error, and the line moves, from the first shortfall to the last, by more than a share of the expected output's size. That share is 0.001 unless I choose another, and never counts as less than 1e-9, for rounding.
-- A rate's standard error comes from the shortfalls' scatter, and is widened by the rate that flattened slopes could cause. That's added up over conditions and bins as if they all went the same way. A flattening that's the same in every shortfall adds nothing. Noise never changes the rate itself.
-- A trend fails for an empty list, times that don't strictly rise, a limit or a share that isn't from 0 to 1, or settings that a comparison would refuse, and reports the first of those that applies. Curves that would be skipped are checked too. A failure about one curve gives its index in the list, from 0, as a join's does.
-- A table has a row for each bin with a reading, in the grid's order. A row gives only what `expected` does at the bin's center, with the same refusals and the same allowance for noise, so a full bin can have no output. A thin bin is `too_few_readings`, whether or not its center was observed.
-- A center is halfway between its edges, as the decimal that a person would write. So from 0.1 to 0.2 it's 0.15, and readings at 0.15 have observed it. If there's no number between two edges, it's the lower one.
+- Joining fails for an empty list, or if a count would pass 2^56, which is the most that a curve holds. It keeps thin bins, and a gap between two curves' readings in one bin is answered for.
+- A saved average for a condition, overall or in a period, may be outside its bin's range by 1e-9 of that range plus 1e-15 of its size, for rounding.
+
+**Trends**
+- The limit on the share left out applies to each curve alone, so the trend can leave out more than that.
+- If every curve is skipped, a trend has no bins. With no bins, no entry has a shortfall, and every share left out is 1, including the baseline's.
+- A rate weights its shortfalls equally, and its Student's t is two-sided.
+- A trend fails for an empty list, times that don't strictly rise, a limit or a share that isn't from 0 to 1, or settings that a comparison would refuse, and reports the first of those that applies. Curves that would be skipped are checked too. An index in a failure counts from 0, as a join's does.
